@@ -1,0 +1,13 @@
+fn is_km_apart(a: Place, b: Place, km: F64) -> Bool {
+  chord(km - 1.0) < (a.position() - b.position()).length() < chord(km + 1.0)
+}
+
+test "a degree of longitude is half as long at 60 north" {
+  expect is_km_apart(Place { lat: 0.0, lon: 50.0 }, Place { lat: 0.0, lon: 51.0 }, 111.2)
+  expect is_km_apart(Place { lat: 60.0, lon: 50.0 }, Place { lat: 60.0, lon: 51.0 }, 55.6)
+}
+
+test "distances follow the surface, and cross the date line" {
+  expect is_km_apart(Place { lat: 0.0, lon: 50.0 }, Place { lat: 90.0, lon: 0.0 }, 10_007.5)
+  expect is_km_apart(Place { lat: 0.0, lon: 179.5 }, Place { lat: 0.0, lon: -179.5 }, 111.2)
+}

@@ -1,0 +1,32 @@
+// A wind is a vector of whole thousandths of a knot, so that the rules about blending and comparing
+// winds are exact.
+import vectors { Vec2, vec2 }
+
+pub const units_per_knot = 1000
+
+// The strongest gust ever measured was 220 knots, so more than this is a mistake, or a marker such
+// as 999 for a missing reading.
+const max_knots = 250
+const max_units = max_knots * units_per_knot
+
+pub type Knots = F64 where 0.0 <= it <= F64(max_knots), "must be 0 to 250 knots"
+pub type Bearing = F64 where 0.0 <= it <= 360.0, "must be 0 to 360 degrees"
+pub type Component = Int where -max_units <= it <= max_units
+
+// Where the air is going, so a north wind has a negative `north`.
+pub data Wind { east: Component, north: Component }
+
+pub fn to_units(knots: F64) -> Component {
+  (knots * F64(units_per_knot)).round().to_int() else panic("a speed is a finite number")
+}
+
+// The wind that blows from `bearing`, in degrees clockwise from north, as sailors name it.
+pub fn Wind.blowing_from(bearing: Bearing, knots: Knots) -> Wind {
+  angle = bearing.to_radians()
+  Wind { east: to_units(-knots * angle.sin()), north: to_units(-knots * angle.cos()) }
+}
+
+pub fn Wind.knots(self) -> F64 { @on_map().length() }
+
+// The wind in knots, on a map whose y axis points down.
+pub fn Wind.on_map(self) -> Vec2<F64> { vec2(F64(@east), F64(-@north)) / F64(units_per_knot) }
