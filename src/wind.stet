@@ -30,3 +30,16 @@ pub fn Wind.knots(self) -> F64 { @on_map().length() }
 
 // The wind in knots, on a map whose y axis points down.
 pub fn Wind.on_map(self) -> Vec2<F64> { vec2(F64(@east), F64(-@north)) / F64(units_per_knot) }
+
+pub type Quarter = north | east | south | west
+
+pub spec fn part_toward(quarter: Quarter, east: Int, north: Int) -> Int {
+  match quarter {
+    :north => north
+    :east => east
+    :south => -north
+    :west => -east
+  }
+}
+
+pub spec fn Wind.toward(self, quarter: Quarter) -> Int { part_toward(quarter, @east, @north) }
