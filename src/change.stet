@@ -1,0 +1,79 @@
+// Classes how the wind changes from one season to another.
+import parallel
+import ./field { Field }
+import ./grid { Grid }
+import ./wind { Wind }
+
+pub type Change = reversing | turning | steady | calm
+
+// A wind is calm below this speed. It can't be 0, since still air has no direction to compare.
+pub type CalmKnots = F64 where 0.01 <= it <= 250.0, "must be 0.01 to 250 knots"
+
+// The same, in a Wind's units.
+pub type CalmLimit = wind.Component where it > 0
+
+// A turn counts to the nearest degree, so that readings exactly 45 or 120 degrees apart don't fall
+// either way by rounding. These are the tangents, in ten-thousandths, of 45.5 degrees from the same
+// direction and of 60.5 degrees from the opposite one.
+const steady_slope = 10_176
+const reversing_slope = 17_675
+const slope_unit = 10_000
+
+// Rounding can take most of a unit off a reading's speed, so one at the limit is allowed that much.
+fn is_calm(air: Wind, limit: CalmLimit) -> Bool {
+  air.east * air.east + air.north * air.north <= (limit - 1) * (limit - 1)
+}
+
+spec fn dot(a: Wind, b: Wind) -> Int { a.east * b.east + a.north * b.north }
+spec fn blows(air: Wind, limit: Int) -> Bool { dot(air, air) > (limit - 1) * (limit - 1) }
+
+pub fn classify(a: Wind, b: Wind, limit: CalmLimit) -> Change {
+  claim (result == :calm) == not (blows(a, limit) and blows(b, limit))
+
+  // A reversing wind has turned by more than a right angle, and a steady one by less.
+  claim if result == :reversing { dot(a, b) < 0 }
+  claim if result == :steady { dot(a, b) > 0 }
+  claim if blows(a, limit) and b == a { result == :steady }
+  claim if blows(a, limit) and b.east == -a.east and b.north == -a.north { result == :reversing }
+
+  if is_calm(a, limit) or is_calm(b, limit) { return :calm }
+
+  along = a.east * b.east + a.north * b.north
+  across = (a.east * b.north - a.north * b.east).abs()
+  if across * slope_unit <= along * steady_slope { return :steady }
+  if across * slope_unit <= -along * reversing_slope { return :reversing }
+  :turning
+}
+
+pub proof fn either_season_may_come_first(a: Wind, b: Wind, limit: CalmLimit) {
+  claim classify(a, b, limit) == classify(b, a, limit)
+}
+
+// A pixel is none unless it has a wind in both seasons.
+pub fn compare(first: Field, second: Field, limit: CalmLimit) -> Grid<Change?> {
+  require first.width == second.width, first.height == second.height
+  claim result.width == first.width and result.height == first.height
+  claim every index, cell in result.cells {
+    if first.cells[index] is some(a) and second.cells[index] is some(b) {
+      cell == classify(a.wind, b.wind, limit)
+    } else {
+      cell is none
+    }
+  }
+
+  cells: List<Change?> = parallel.filled_by(first.cells.size, index => {
+    classify((try first.cells[index]).wind, (try second.cells[index]).wind, limit)
+  })
+
+  Grid { width: first.width, height: first.height, cells }
+}
+
+pub fn count(cells: [Change?], class: Change) -> Int { cells.count(cell => cell == class) }
+
+pub proof fn each_classed_pixel_counts_once(cells: [Change?]) {
+  claim count(cells, :reversing)
+      + count(cells, :turning)
+      + count(cells, :steady)
+      + count(cells, :calm)
+    == cells.count(cell => cell is not none)
+}
