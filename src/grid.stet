@@ -26,5 +26,20 @@ pub inline fn Grid.index_under(self, point: Vec2<F64>) -> Int? {
   y * @width + x
 }
 
+// The four pixels whose centers surround a point on the grid, each as its index and its share of a
+// bilinear blend. In the outermost half pixel, the edge's pixels stand in for the missing ones.
+pub inline fn Grid.surrounding(self, point: Vec2<F64>) -> [(Int, F32); 4] {
+  (x, y) = (max(point.x - 0.5, 0.0), max(point.y - 0.5, 0.0))
+  (left, top) = (x.to_int_clamped(0, @width - 1), y.to_int_clamped(0, @height - 1))
+  (right, bottom) = (min(left + 1, @width - 1), min(top + 1, @height - 1))
+  (across, down) = (F32(x - F64(left)), F32(y - F64(top)))
+  [
+    (top * @width + left, (1.0 - across) * (1.0 - down)),
+    (top * @width + right, across * (1.0 - down)),
+    (bottom * @width + left, (1.0 - across) * down),
+    (bottom * @width + right, across * down),
+  ]
+}
+
 // Strokes and marks are sized by this, so that a map looks the same at any resolution.
 pub fn Grid.long_side(self) -> F64 { F64(max(@width, @height)) }

@@ -1,0 +1,17 @@
+// Made-up wind fields for tests.
+import vectors { Vec2 }
+import ./blend { Estimate }
+import ./field { Field }
+import ./grid
+import ./wind { Wind }
+
+// A square field. `knots_at` is given how far east and north of the middle a pixel is, and returns
+// the wind's speed toward the east and the north, or none for a blank.
+pub fn square(side: Size, knots_at: pure fn(F64, F64) -> Vec2<F64>?) -> Field {
+  grid.filled_by<Estimate?>(side, side, (x, y) => {
+    offset = grid.center(x, y) - Vec2 { x: F64(side), y: F64(side) } / 2.0
+    knots = try knots_at(offset.x, -offset.y)
+    air = Wind { east: wind.to_units(knots.x), north: wind.to_units(knots.y) }
+    Estimate { wind: air, support: 1.0 }
+  })
+}
