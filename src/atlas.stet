@@ -1,0 +1,68 @@
+// Makes the maps. They share one view, one scale of speeds and one sheet of noise.
+import ./blend { ReachKm, Survey }
+import ./chart { Sheet }
+import ./field { Field }
+import ./flow { Flow }
+import ./key
+import ./paint
+import ./readings { Season }
+import ./strokes { Texture }
+import ./view { Resolution, View }
+
+pub data Plan { area: View, resolution: Resolution, reach: ReachKm, seed: Int }
+pub type Atlas { plan: Plan, top_knots: Int, grain: Texture }
+
+// What's worked out for a season before any map of it is drawn.
+pub type Study { name: Text, reading_count: Size, winds: Field, flow: Flow, texture: Texture }
+
+// A finished map, and a line about what it shows.
+pub data Plate { svg: Text, summary: Text }
+
+// A blend is no faster than the fastest reading, so the scale ends at the next 5 knots above that.
+fn top_of_scale(seasons: [Season]) -> Int {
+  speeds = seasons.flat_map(season => season.readings.map(reading => reading.wind.knots()))
+  fastest = speeds.max()?.to_int() else panic("a season has a reading")
+  (fastest + 1).round_up(5)
+}
+
+pub fn Atlas.new(plan: Plan, seasons: [Season]) -> Atlas uses nothing {
+  (width, height) = plan.area.pixels(plan.resolution)
+  Atlas { plan, top_knots: top_of_scale(seasons), grain: strokes.noise(width, height, plan.seed) }
+}
+
+pub fn Atlas.study(self, season: Season) -> Study uses nothing {
+  winds = field.fill(Survey(season.readings, @plan.reach), @plan.area, @grain.width, @grain.height)
+  flow = Flow(winds)
+  texture = strokes.smear(@grain, flow)
+  Study { name: season.name, reading_count: season.readings.size, winds, flow, texture }
+}
+
+fn percent(part: Int, whole: Int) -> Text { "{(100.0 * F64(part) / F64(whole)).to_fixed(1)}%" }
+
+pub fn Atlas.season_map(self, study: Study) -> Plate uses nothing {
+  source = study.reading_count.with_noun("reading", "readings")
+  sheet = Sheet {
+    title: study.name,
+    subtitle: "Each stroke follows the wind, filled in from {source}",
+    area: @plan.area,
+    picture: paint.speeds(study.winds, study.texture, @top_knots),
+    marks: [],
+    key: [
+      key.speed_scale(@top_knots),
+      key.entry(960.0, key.swatch(paint.paper), "Blank", "no reading within {@plan.reach} km"),
+    ],
+  }
+
+  covered = percent(study.winds.cells.count(cell => cell is not none), study.winds.cells.size)
+  Plate { svg: sheet.svg(), summary: "{source}, wind on {covered} of the map" }
+}
+
+// The number keeps the seasons in order, and keeps apart two whose names differ only in characters
+// that are left out. The name is cut short so that any file system will take it.
+pub fn season_file(number: Size, name: Str) -> Text {
+  words = name.lower_ascii().split_in(not_in_file_names).filter(word => not word.is_empty())
+  label = if words.is_empty() { "season" } else { words.join("-") }
+  "{number}-{label.first_bytes(60)}.svg"
+}
+
+const not_in_file_names = ascii_set_where(c => not (c.is_letter() or c.is_digit()))

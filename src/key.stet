@@ -1,0 +1,44 @@
+// The entries in the key below a map. Each is placed by its distance from the left.
+import colors { Color }
+import markup
+import ./chart
+import ./paint
+
+// `symbol` is drawn around the origin, and is up to 40 units wide.
+pub fn entry(left: F64, symbol: Html, name: Str, meaning: Str) -> Html {
+  """
+    <g transform="translate({left + 20.0} 16)">{symbol}
+    <text x="30" y="-3" font-weight="bold">{name}</text><text x="30" y="14">{meaning}</text></g>
+    """
+}
+
+pub fn swatch(color: Color) -> Html {
+  """
+    <rect x="-20" y="-15" width="40" height="30" stroke="#2b2a33" fill="rgb({color.red()},{color.green()},{color.blue()})"/>
+    """
+}
+
+// This goes at the far left.
+pub fn speed_scale(top_knots: Int) -> Html {
+  width = 400.0
+  stops: List<Html> = List.filled_by(25, index => {
+    share = F64(index) / 24.0
+    color = paint.speed_color(share)
+    """
+      <stop offset="{share.round_to(4)}" stop-color="rgb({color.red()},{color.green()},{color.blue()})"/>
+      """
+  })
+
+  labels: List<Html> = chart.ticks(0.0, F64(top_knots)).map(knots => {
+    """
+      <g transform="translate({(width * knots / F64(top_knots)).round_to(1)} 18)">
+      <path class="rule" d="M0 0v5"/><text y="20" text-anchor="middle">{knots}</text></g>
+      """
+  })
+
+  """
+    <linearGradient id="speeds">{stops}</linearGradient>
+    <rect y="1" width="{width}" height="17" stroke="#2b2a33" fill="url(#speeds)"/>
+    {labels}<text x="{width + 12.0}" y="14" font-weight="bold">Knots</text>
+    """
+}

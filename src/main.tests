@@ -1,0 +1,87 @@
+// These run the real main on a simulated machine.
+import server/scenarios { CommandResult, read_file, run_command, write_file }
+
+const header = "season,lat,lon,from,knots\n"
+const two_seasons = header + "Winter,10,60,45,15\nSummer,10,60,225,25\n"
+
+fn with_readings(text: Str, scene: fn()) {
+  scenarios.run(main, autostart: false, files: [("winds.csv", text)], scene)
+}
+
+fn draw(options: Str = "") -> CommandResult { run_command("winds.csv -o maps --size 16 {options}") }
+fn saved(name: Str) -> Text { read_file("maps/{name}") else panic("the map wasn't saved") }
+
+fn refusal(message: Str) -> CommandResult {
+  CommandResult { exit_code: 2, stderr: "monsoon: {message}\n" }
+}
+
+test "it saves a map of each season" with scenarios {
+  with_readings(two_seasons, () => {
+    expect draw() == CommandResult {
+      stdout: "1-winter.svg: 1 reading, wind on 100.0% of the map\n"
+        + "2-summer.svg: 1 reading, wind on 100.0% of the map\n",
+    }
+
+    expect saved("1-winter.svg").contains("<title>Winter</title>")
+    expect saved("2-summer.svg").contains(`href="data:image/png;base64,iVBOR`)
+  })
+}
+
+fn without_pixels(svg: Str) -> Text {
+  svg.lines().filter(line => not line.starts_with("<image")).join("\n")
+}
+
+test "a seed repeats its maps, and another changes only the brushwork" with scenarios {
+  name = each("1-winter.svg", "2-summer.svg")
+  with_readings(two_seasons, () => {
+    summary = draw("--seed 5")
+    first = saved(name)
+    expect draw("--seed 6") == summary
+    expect saved(name) != first and without_pixels(saved(name)) == without_pixels(first)
+    expect draw("--seed 5") == summary
+    expect saved(name) == first
+  })
+}
+
+test "a season's name can't add markup or leave the folder" with scenarios {
+  with_readings(two_seasons.replace("Winter", "../<b>&"), () => {
+    expect draw().exit_code == 0
+    expect saved("1-b.svg").contains("<title>../&lt;b&gt;&amp;</title>")
+  })
+}
+
+test "bad readings are refused before anything is saved" with scenarios {
+  (text, message) = each(
+    (header + "", "winds.csv: there are no readings"),
+    (two_seasons.replace("25\n", "999\n"), "winds.csv: knots: must be 0 to 250 knots, on line 3"),
+    (
+      two_seasons.replace("10,", "90,"),
+      "the readings are all too near a pole for a Mercator chart",
+    ),
+  )
+
+  with_readings(text, () => {
+    expect draw() == refusal(message)
+    expect read_file("maps/1-winter.svg") is none
+  })
+}
+
+test "a file that can't be read or saved is reported" with scenarios {
+  with_readings(two_seasons, () => {
+    expect run_command("lost.csv -o maps") == refusal("lost.csv: no such file or folder")
+    write_file("maps", "This isn't a folder.")
+    expect draw().exit_code == 3
+  })
+}
+
+test "a map never replaces an input" with scenarios {
+  with_readings(two_seasons, () => {
+    write_file("maps/1-winter.svg", two_seasons)
+    expect run_command("maps/1-winter.svg -o maps --size 16") == CommandResult {
+      exit_code: 3,
+      stderr: "monsoon: saving 1-winter.svg would replace an input\n",
+    }
+
+    expect saved("1-winter.svg") == two_seasons
+  })
+}
