@@ -1,15 +1,24 @@
 // Makes the maps. They share one view, one scale of speeds and one sheet of noise.
 import ./blend { ReachKm, Survey }
 import ./chart { Sheet }
+import ./coast
 import ./field { Field }
 import ./flow { Flow }
 import ./key
+import ./marks
 import ./paint
 import ./readings { Season }
 import ./strokes { Texture }
 import ./view { Resolution, View }
 
-pub data Plan { area: View, resolution: Resolution, reach: ReachKm, seed: Int }
+pub data Plan {
+  area: View,
+  coast: List<coast.Feature>,
+  resolution: Resolution,
+  reach: ReachKm,
+  seed: Int,
+}
+
 pub type Atlas { plan: Plan, top_knots: Int, grain: Texture }
 
 // What's worked out for a season before any map of it is drawn.
@@ -46,7 +55,7 @@ pub fn Atlas.season_map(self, study: Study) -> Plate uses nothing {
     subtitle: "Each stroke follows the wind, filled in from {source}",
     area: @plan.area,
     picture: paint.speeds(study.winds, study.texture, @top_knots),
-    marks: [],
+    marks: [marks.coasts(@plan.coast, @plan.area)],
     key: [
       key.speed_scale(@top_knots),
       key.entry(960.0, key.swatch(paint.paper), "Blank", "no reading within {@plan.reach} km"),

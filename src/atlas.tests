@@ -10,6 +10,6 @@ test "a season's file is named by its number and its words" {
 test "any readings can be drawn" (first: Reading, rest: List<Reading>, reach: ReachKm, seed: Int) {
   season = Season { name: "Winter", readings: [first] + rest }
   area = view.around(season.readings.map(reading => reading.place), reach / 2.0) else return
-  maps = Atlas(Plan { area, resolution: 16, reach, seed }, [season])
+  maps = Atlas(Plan { area, coast: [], resolution: 16, reach, seed }, [season])
   expect maps.season_map(maps.study(season)).svg.ends_with("</svg>\n")
 }

@@ -4,6 +4,7 @@ import io
 import system
 import ./atlas { Atlas, Plan, Plate }
 import ./blend
+import ./coast
 import ./readings { Season }
 import ./view { View }
 
@@ -11,6 +12,7 @@ import ./view { View }
 data Options {
   readings: cli.File,            // a CSV file with the columns season, lat, lon, from and knots
   out: cli.File,                 // the folder to save the maps in
+  coast: cli.File?,              // a GeoJSON file of land, shores and named harbors
   view: View?,                   // the maps' edges in degrees, which otherwise fit the readings
   reach: blend.ReachKm = 600.0,  // leave blank what's farther than this from every reading
   size: view.Resolution = 1500,  // pixels along a map's longer side
@@ -41,6 +43,11 @@ fn read_seasons(file: cli.File) -> List<Season> {
   seasons
 }
 
+fn read_coast(file: cli.File) -> List<coast.Feature> {
+  text = read_text(file)
+  coast.parse(text) catch e { fail Failure.bad_input("{file.text()}: {e}") }
+}
+
 fn choose_view(options: Options, seasons: [Season]) -> View {
   places = seasons.flat_map(season => season.readings.map(reading => reading.place))
   options.view
@@ -48,10 +55,15 @@ fn choose_view(options: Options, seasons: [Season]) -> View {
     else fail Failure.bad_input("the readings are all too near a pole for a Mercator chart")
 }
 
+fn is_input(options: Options, path: Path) -> Bool {
+  io.is_same_file(path, options.readings.path())
+    or (options.coast is some(file) and io.is_same_file(path, file.path()))
+}
+
 fn save(options: Options, name: Str, plate: Plate) {
   path: Path = "{options.out.path()}/{name}"
   {
-    if io.is_same_file(path, options.readings.path()) {
+    if is_input(options, path) {
       fail Failure.write_failed("saving {name} would replace an input")
     }
 
@@ -66,8 +78,14 @@ fn save(options: Options, name: Str, plate: Plate) {
 
 fn run(options: Options) {
   seasons = read_seasons(options.readings)
-  area = choose_view(options, seasons)
-  plan = Plan { area, resolution: options.size, reach: options.reach, seed: options.seed }
+  plan = Plan {
+    area: choose_view(options, seasons),
+    coast: if options.coast is some(file) { read_coast(file) } else { [] },
+    resolution: options.size,
+    reach: options.reach,
+    seed: options.seed,
+  }
+
   maps = Atlas(plan, seasons)
   for index, season in seasons {
     save(options, atlas.season_file(index + 1, season.name), maps.season_map(maps.study(season)))

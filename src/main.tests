@@ -85,3 +85,14 @@ test "a map never replaces an input" with scenarios {
     expect saved("1-winter.svg") == two_seasons
   })
 }
+
+test "a coast is drawn on the maps, and a bad one is refused" with scenarios {
+  with_readings(two_seasons, () => {
+    write_file("coast.json", `{"type":"Circle"}`)
+    expect draw("--coast coast.json") == refusal(`coast.json: "type": isn't a GeoJSON type`)
+
+    write_file("coast.json", `{"type":"Polygon","coordinates":[[[59,9],[61,9],[60,11],[59,9]]]}`)
+    expect draw("--coast coast.json").exit_code == 0
+    expect saved("2-summer.svg").contains("<path class='land'")
+  })
+}

@@ -1,0 +1,70 @@
+// What's drawn in ink over the paint, in the sheet's units from the map's top left corner.
+import markup
+import vectors { Vec2, vec2 }
+import ./chart
+import ./coast { Feature, Outline }
+import ./globe { Place }
+import ./view { View }
+
+fn path_through(points: [Vec2<F64>]) -> Text {
+  "M" + points.map(point => "{point.x.round_to(1)} {point.y.round_to(1)}").join("L")
+}
+
+// A place may be written with a longitude that's whole turns away from the view's. This returns the
+// numbers of turns east that bring some of an outline between the view's sides.
+fn turns_in_view(outline: [Place], area: View) -> List<F64> {
+  [-2.0, -1.0, 0.0, 1.0, 2.0].filter(turns => {
+    outline.any(place => place.lon + 360.0 * turns >= area.west)
+      and outline.any(place => place.lon + 360.0 * turns <= area.east)
+  })
+}
+
+fn project(outline: [Place], area: View, turns: F64) -> List<Vec2<F64>> {
+  extent = area.extent(chart.map_side)
+  shift = vec2(360.0 * turns / (area.east - area.west), 0.0)
+  outline.map(place => (area.locate(place) + shift) * extent)
+}
+
+fn land(rings: [Outline], area: View) -> List<Html> {
+  turns_in_view(rings.first() else return [], area).map(turns => {
+    path = rings.map(ring => path_through(project(ring, area, turns)) + "Z").join("")
+    "<path class='land' d='{path}'/>\n"
+  })
+}
+
+fn shore(outline: Outline, area: View) -> List<Html> {
+  turns_in_view(outline, area).map(turns => {
+    path = path_through(project(outline, area, turns))
+    "<path class='shore-halo' d='{path}'/><path class='shore' d='{path}'/>\n"
+  })
+}
+
+// The name goes on the side away from the map's middle, which around an ocean is the land, unless
+// it would run off the map there.
+fn harbor(name: Str, place: Place, area: View) -> List<Html> {
+  width = area.extent(chart.map_side).x
+  room = 12.0 + 9.0 * F64(name.char_count())
+  turns_in_view([place], area).map(turns => {
+    point = project([place], area, turns)[0]
+    is_left = if point.x < width / 2.0 { point.x > room } else { point.x > width - room }
+    (offset, anchor) = if is_left { (-9, "end") } else { (9, "start") }
+    """
+      <g class="harbor" transform="translate({point.x.round_to(1)} {point.y.round_to(1)})">
+      <circle r="4"/><text x="{offset}" y="-2" text-anchor="{anchor}">{name}</text></g>
+      """
+  })
+}
+
+// The land is a veil that the strokes show through, since the wind doesn't stop at the shore.
+pub fn coasts(features: [Feature], area: View) -> Html {
+  var veil = List<Html>(), ink = List<Html>()
+  for feature in features {
+    match feature {
+      :land(rings) => veil.append(land(rings, area))
+      :shore(outline) => ink.append(shore(outline, area))
+      :harbor(name, place) => ink.append(harbor(name, place, area))
+    }
+  }
+
+  "<g class='veil'>{veil}</g>{ink}"
+}

@@ -1,0 +1,15 @@
+const equator = View { west: 170.0, south: -1.0, east: 190.0, north: 1.0 }
+
+fn drawn(feature: Feature) -> Text { coasts([feature], equator).into_text() }
+
+test "a coast is drawn where it lies, however its longitudes are written" {
+  lon = each(185.0, -175.0)
+  outline: Outline = [Place { lat: 1.0, lon }, Place { lat: 0.0, lon: lon + 5.0 }]
+  expect drawn(:shore(outline)).count("class='shore' d='M900 0L1200 60'") == 1
+  expect drawn(:land([outline])).count("class='land' d='M900 0L1200 60Z'") == 1
+}
+
+test "a harbor is named only if it's in view" {
+  expect drawn(:harbor("A & B", Place { lat: 0.0, lon: 175.0 })).contains(">A &amp; B</text>")
+  expect not drawn(:harbor("Lamu", Place { lat: 0.0, lon: 41.0 })).contains("Lamu")
+}
