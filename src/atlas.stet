@@ -10,6 +10,7 @@ import ./paint
 import ./readings { Season }
 import ./strokes { Texture }
 import ./view { Resolution, View }
+import ./whirls
 
 pub data Plan {
   area: View,
@@ -50,20 +51,31 @@ fn percent(part: Int, whole: Int) -> Text { "{(100.0 * F64(part) / F64(whole)).t
 
 pub fn Atlas.season_map(self, study: Study) -> Plate uses nothing {
   source = study.reading_count.with_noun("reading", "readings")
+  pixel = marks.pixel_size(study.winds, @plan.area)
+
+  // The wind has to go round under the whole mark, and on a coarse map round a few pixels at least.
+  found = whirls.find(study.winds, max(marks.whirl_radius / pixel.x, 2.0))
   sheet = Sheet {
     title: study.name,
     subtitle: "Each stroke follows the wind, filled in from {source}",
     area: @plan.area,
     picture: paint.speeds(study.winds, study.texture, @top_knots),
-    marks: [marks.coasts(@plan.coast, @plan.area)],
+    marks: [marks.coasts(@plan.coast, @plan.area)] + found.map(whirl => marks.whirl(whirl, pixel)),
     key: [
       key.speed_scale(@top_knots),
-      key.entry(960.0, key.swatch(paint.paper), "Blank", "no reading within {@plan.reach} km"),
+      key.entry(
+        740.0,
+        key.on_paint(marks.whirl_symbol(:clockwise, 10.0)),
+        "Whirl",
+        "the wind circles this way",
+      ),
+      key.entry(980.0, key.swatch(paint.paper), "Blank", "no reading within {@plan.reach} km"),
     ],
   }
 
   covered = percent(study.winds.cells.count(cell => cell is not none), study.winds.cells.size)
-  Plate { svg: sheet.svg(), summary: "{source}, wind on {covered} of the map" }
+  whirl_count = found.size.with_noun("whirl", "whirls")
+  Plate { svg: sheet.svg(), summary: "{source}, wind on {covered} of the map, {whirl_count}" }
 }
 
 // The number keeps the seasons in order, and keeps apart two whose names differ only in characters

@@ -40,6 +40,3 @@ pub inline fn Grid.surrounding(self, point: Vec2<F64>) -> [(Int, F32); 4] {
     (bottom * @width + right, across * down),
   ]
 }
-
-// Strokes and marks are sized by this, so that a map looks the same at any resolution.
-pub fn Grid.long_side(self) -> F64 { F64(max(@width, @height)) }

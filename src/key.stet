@@ -18,6 +18,9 @@ pub fn swatch(color: Color) -> Html {
     """
 }
 
+// Puts a pale symbol on the color that it's usually seen against.
+pub fn on_paint(symbol: Html) -> Html { "{swatch(paint.speed_color(0.2))}{symbol}" }
+
 // This goes at the far left.
 pub fn speed_scale(top_knots: Int) -> Html {
   width = 400.0

@@ -18,8 +18,8 @@ fn refusal(message: Str) -> CommandResult {
 test "it saves a map of each season" with scenarios {
   with_readings(two_seasons, () => {
     expect draw() == CommandResult {
-      stdout: "1-winter.svg: 1 reading, wind on 100.0% of the map\n"
-        + "2-summer.svg: 1 reading, wind on 100.0% of the map\n",
+      stdout: "1-winter.svg: 1 reading, wind on 100.0% of the map, 0 whirls\n"
+        + "2-summer.svg: 1 reading, wind on 100.0% of the map, 0 whirls\n",
     }
 
     expect saved("1-winter.svg").contains("<title>Winter</title>")
@@ -94,5 +94,16 @@ test "a coast is drawn on the maps, and a bad one is refused" with scenarios {
     write_file("coast.json", `{"type":"Polygon","coordinates":[[[59,9],[61,9],[60,11],[59,9]]]}`)
     expect draw("--coast coast.json").exit_code == 0
     expect saved("2-summer.svg").contains("<path class='land'")
+  })
+}
+
+test "a cyclone is marked at its eye, turning its own way" with scenarios {
+  clockwise = "Winter,2,60,270,9\nWinter,0,62,0,9\nWinter,-2,60,90,9\nWinter,0,58,180,9\n"
+  counterclockwise = "Summer,2,60,90,9\nSummer,0,62,180,9\nSummer,-2,60,270,9\nSummer,0,58,0,9\n"
+  with_readings(header + clockwise + counterclockwise, () => {
+    expect draw().stdout.count(", 1 whirl\n") == 2
+    at_the_eye = "translate(599.3 600)'><path class='whirl' transform="
+    expect saved("1-winter.svg").contains("{at_the_eye}'scale(1 1)'")
+    expect saved("2-summer.svg").contains("{at_the_eye}'scale(-1 1)'")
   })
 }

@@ -4,7 +4,9 @@ import vectors { Vec2, vec2 }
 import ./chart
 import ./coast { Feature, Outline }
 import ./globe { Place }
+import ./grid { Grid }
 import ./view { View }
+import ./whirls { Spin, Whirl }
 
 fn path_through(points: [Vec2<F64>]) -> Text {
   "M" + points.map(point => "{point.x.round_to(1)} {point.y.round_to(1)}").join("L")
@@ -67,4 +69,29 @@ pub fn coasts(features: [Feature], area: View) -> Html {
   }
 
   "<g class='veil'>{veil}</g>{ink}"
+}
+
+// The size of a pixel in the sheet's units.
+pub fn pixel_size<T>(pixels: Grid<T>, area: View) -> Vec2<F64> {
+  area.extent(chart.map_side) / vec2(F64(pixels.width), F64(pixels.height))
+}
+
+pub const whirl_radius = 20.0
+
+// Two arrows that chase each other round a circle about the origin.
+pub fn whirl_symbol(spin: Spin, radius: F64) -> Html {
+  scale = radius / 20.0
+  mirror = match spin {
+    :clockwise => 1.0
+    :counterclockwise => -1.0
+  }
+
+  path = "M-19.3 -5.2A20 20 0 0 1 17.3 -10m-0.5 -8.5l0.5 8.5l-8 -2.5"
+    + "M19.3 5.2A20 20 0 0 1 -17.3 10m0.5 8.5l-0.5 -8.5l8 2.5"
+  "<path class='whirl' transform='scale({mirror * scale} {scale})' d='{path}'/>"
+}
+
+pub fn whirl(found: Whirl, pixel: Vec2<F64>) -> Html {
+  center = (found.center * pixel).map(length => length.round_to(1))
+  "<g transform='translate({center.x} {center.y})'>{whirl_symbol(found.spin, whirl_radius)}</g>\n"
 }

@@ -10,4 +10,5 @@ text { fill: #2b2a33 }
 .shore-halo { fill: none; stroke: #f6f0e2; stroke-width: 3.6 }
 .harbor circle { fill: #2b2a33; stroke: #fffaf0; stroke-width: 1.5 }
 .harbor text { font-size: 17px; font-style: italic; stroke: #efe4c9; stroke-width: 3.5; paint-order: stroke }
+.whirl { fill: none; stroke: #ffd166; stroke-width: 2.6 }
 </style>
