@@ -1,4 +1,6 @@
 // Makes the maps. They share one view, one scale of speeds and one sheet of noise.
+import vectors { Vec2 }
+import ./arrows
 import ./blend { ReachKm, Survey }
 import ./chart { Sheet }
 import ./coast
@@ -49,20 +51,31 @@ pub fn Atlas.study(self, season: Season) -> Study uses nothing {
 
 fn percent(part: Int, whole: Int) -> Text { "{(100.0 * F64(part) / F64(whole)).to_fixed(1)}%" }
 
+fn Atlas.arrow_sites(self) -> List<Vec2<F64>> {
+  arrows.sites(@plan.area.extent(chart.map_side), 96.0)
+}
+
 pub fn Atlas.season_map(self, study: Study) -> Plate uses nothing {
   source = study.reading_count.with_noun("reading", "readings")
   pixel = marks.pixel_size(study.winds, @plan.area)
 
   // The wind has to go round under the whole mark, and on a coarse map round a few pixels at least.
   found = whirls.find(study.winds, max(marks.whirl_radius / pixel.x, 2.0))
+  sites = @arrow_sites().filter(site => {
+    found.all(whirl => (whirl.center * pixel - site).length() > 2.0 * marks.whirl_radius)
+  })
+
   sheet = Sheet {
     title: study.name,
     subtitle: "Each stroke follows the wind, filled in from {source}",
     area: @plan.area,
     picture: paint.speeds(study.winds, study.texture, @top_knots),
-    marks: [marks.coasts(@plan.coast, @plan.area)] + found.map(whirl => marks.whirl(whirl, pixel)),
+    marks: marks.arrows_at(sites, study.flow, @plan.area, :pale)
+      + [marks.coasts(@plan.coast, @plan.area)]
+      + found.map(whirl => marks.whirl(whirl, pixel)),
     key: [
       key.speed_scale(@top_knots),
+      key.entry(500.0, key.arrow(:pale), "Arrow", "the wind blows this way"),
       key.entry(
         740.0,
         key.on_paint(marks.whirl_symbol(:clockwise, 10.0)),

@@ -1,7 +1,9 @@
 // The entries in the key below a map. Each is placed by its distance from the left.
 import colors { Color }
 import markup
+import vectors { vec2 }
 import ./chart
+import ./marks
 import ./paint
 
 // `symbol` is drawn around the origin, and is up to 40 units wide.
@@ -18,8 +20,12 @@ pub fn swatch(color: Color) -> Html {
     """
 }
 
-// Puts a pale symbol on the color that it's usually seen against.
-pub fn on_paint(symbol: Html) -> Html { "{swatch(paint.speed_color(0.2))}{symbol}" }
+// Puts a symbol on the color that it's usually seen against.
+pub fn on_paint(symbol: Html) -> Html { "{swatch(paint.speed_color(0.33))}{symbol}" }
+
+pub fn arrow(ink: marks.Ink) -> Html {
+  on_paint(marks.arrow([vec2(-13.0, 0.0), vec2(13.0, 0.0)], ink))
+}
 
 // This goes at the far left.
 pub fn speed_scale(top_knots: Int) -> Html {

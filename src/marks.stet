@@ -1,8 +1,10 @@
 // What's drawn in ink over the paint, in the sheet's units from the map's top left corner.
 import markup
 import vectors { Vec2, vec2 }
+import ./arrows { Arrow }
 import ./chart
 import ./coast { Feature, Outline }
+import ./flow { Flow }
 import ./globe { Place }
 import ./grid { Grid }
 import ./view { View }
@@ -94,4 +96,25 @@ pub fn whirl_symbol(spin: Spin, radius: F64) -> Html {
 pub fn whirl(found: Whirl, pixel: Vec2<F64>) -> Html {
   center = (found.center * pixel).map(length => length.round_to(1))
   "<g transform='translate({center.x} {center.y})'>{whirl_symbol(found.spin, whirl_radius)}</g>\n"
+}
+
+pub type Ink = pale | dark
+
+const arrow_length = 42.0
+
+pub fn arrow(points: Arrow, ink: Ink) -> Html {
+  tip = points[points.size - 1]
+  back = (points[points.size - 2] - tip).normalize() else panic("an arrow doesn't stall")
+  barb = back.perpendicular() * 3.6
+  path =
+    path_through(points) + path_through([tip + back * 7.0 + barb, tip, tip + back * 7.0 - barb])
+  "<path class='arrow {ink.name}' d='{path}'/>\n"
+}
+
+pub fn arrows_at(sites: [Vec2<F64>], flow: Flow, area: View, ink: Ink) -> List<Html> {
+  pixel = pixel_size(flow.headings, area)
+  sites.filter_map(site => {
+    points = try arrows.through(flow, site / pixel, arrow_length / pixel.x)
+    arrow(points.map(point => point * pixel), ink)
+  })
 }

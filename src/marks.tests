@@ -1,3 +1,5 @@
+import ./samples
+
 const equator = View { west: 170.0, south: -1.0, east: 190.0, north: 1.0 }
 
 fn drawn(feature: Feature) -> Text { coasts([feature], equator).into_text() }
@@ -12,4 +14,12 @@ test "a coast is drawn where it lies, however its longitudes are written" {
 test "a harbor is named only if it's in view" {
   expect drawn(:harbor("A & B", Place { lat: 0.0, lon: 175.0 })).contains(">A &amp; B</text>")
   expect not drawn(:harbor("Lamu", Place { lat: 0.0, lon: 41.0 })).contains("Lamu")
+}
+
+test "a north wind's arrow has its head at the bottom" {
+  square = View { west: 0.0, south: -0.1, east: 0.2, north: 0.1 }
+  north_wind = Flow(samples.square(24, (_, _) => vec2(0.0, -9.0)))
+  expect arrows_at([vec2(300.0, 100.0)], north_wind, square, :pale)[0]
+    .text()
+    .contains("L300 117.5L300 121M303.6 114L300 121L296.4 114'")
 }

@@ -11,4 +11,7 @@ text { fill: #2b2a33 }
 .harbor circle { fill: #2b2a33; stroke: #fffaf0; stroke-width: 1.5 }
 .harbor text { font-size: 17px; font-style: italic; stroke: #efe4c9; stroke-width: 3.5; paint-order: stroke }
 .whirl { fill: none; stroke: #ffd166; stroke-width: 2.6 }
+.arrow { fill: none; stroke-width: 1.8 }
+.pale { stroke: #fffaf0 }
+.dark { stroke: #1d1a2e }
 </style>
