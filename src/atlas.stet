@@ -1,11 +1,14 @@
 // Makes the maps. They share one view, one scale of speeds and one sheet of noise.
+import markup
 import vectors { Vec2 }
 import ./arrows
 import ./blend { ReachKm, Survey }
+import ./change { CalmKnots, Change }
 import ./chart { Sheet }
 import ./coast
 import ./field { Field }
 import ./flow { Flow }
+import ./grid { Grid }
 import ./key
 import ./marks
 import ./paint
@@ -13,12 +16,14 @@ import ./readings { Season }
 import ./strokes { Texture }
 import ./view { Resolution, View }
 import ./whirls
+import ./wind
 
 pub data Plan {
   area: View,
   coast: List<coast.Feature>,
   resolution: Resolution,
   reach: ReachKm,
+  calm: CalmKnots,
   seed: Int,
 }
 
@@ -82,13 +87,59 @@ pub fn Atlas.season_map(self, study: Study) -> Plate uses nothing {
         "Whirl",
         "the wind circles this way",
       ),
-      key.entry(980.0, key.swatch(paint.paper), "Blank", "no reading within {@plan.reach} km"),
+      key.blank(@plan.reach),
     ],
   }
 
   covered = percent(study.winds.cells.count(cell => cell is not none), study.winds.cells.size)
   whirl_count = found.size.with_noun("whirl", "whirls")
   Plate { svg: sheet.svg(), summary: "{source}, wind on {covered} of the map, {whirl_count}" }
+}
+
+// Each season's arrow, side by side, wherever there are two directions to compare.
+fn Atlas.paired_arrows(self, first: Study, second: Study, changes: Grid<Change?>) -> List<Html> {
+  pixel = marks.pixel_size(changes, @plan.area)
+  var first_sites = List<Vec2<F64>>(), second_sites = List<Vec2<F64>>()
+  for site in @arrow_sites() {
+    index = changes.index_under(site / pixel) else continue
+    if changes.cells[index] is none | some(:calm) { continue }
+
+    heading = first.winds.cells[index]?.wind.on_map().normalize() else panic("it isn't calm here")
+    aside = heading.perpendicular() * 6.5
+    first_sites.push(site + aside)
+    second_sites.push(site - aside)
+  }
+
+  marks.arrows_at(second_sites, second.flow, @plan.area, :dark)
+    + marks.arrows_at(first_sites, first.flow, @plan.area, :pale)
+}
+
+fn shares(changes: Grid<Change?>) -> Text {
+  classed = changes.cells.count(cell => cell is not none)
+  if classed == 0 { return "no pixel has a wind in both seasons" }
+  Change.all
+    .map(class => "{percent(change.count(changes.cells, class), classed)} {class.name}")
+    .join(", ")
+}
+
+pub fn Atlas.reversal_map(self, first: Study, second: Study) -> Plate uses nothing {
+  changes = change.compare(first.winds, second.winds, wind.to_units(@plan.calm))
+
+  // The seasons' strokes line up where the wind reverses or holds, and cross where it turns.
+  weave = grid.filled_by(changes.width, changes.height, (x, y) => {
+    (first.texture.at(x, y) + second.texture.at(x, y)) / 2.0
+  })
+
+  sheet = Sheet {
+    title: "Where the wind reverses",
+    subtitle: "{first.name} (pale arrows) and {second.name} (dark arrows)",
+    area: @plan.area,
+    picture: paint.classes(changes, weave),
+    marks: @paired_arrows(first, second, changes) + [marks.coasts(@plan.coast, @plan.area)],
+    key: key.classes(@plan.calm) + [key.blank(@plan.reach)],
+  }
+
+  Plate { svg: sheet.svg(), summary: shares(changes) }
 }
 
 // The number keeps the seasons in order, and keeps apart two whose names differ only in characters

@@ -10,6 +10,9 @@ test "a season's file is named by its number and its words" {
 test "any readings can be drawn" (first: Reading, rest: List<Reading>, reach: ReachKm, seed: Int) {
   season = Season { name: "Winter", readings: [first] + rest }
   area = view.around(season.readings.map(reading => reading.place), reach / 2.0) else return
-  maps = Atlas(Plan { area, coast: [], resolution: 16, reach, seed }, [season])
-  expect maps.season_map(maps.study(season)).svg.ends_with("</svg>\n")
+  maps = Atlas(Plan { area, coast: [], resolution: 16, reach, calm: 3.0, seed }, [season])
+  winter = maps.study(season)
+  summer = maps.study(Season { name: "Summer", readings: season.readings.last_items(2) })
+  expect maps.season_map(winter).svg.ends_with("</svg>\n")
+  expect maps.reversal_map(winter, summer).svg.ends_with("</svg>\n")
 }

@@ -2,6 +2,7 @@
 import colors { Color }
 import markup
 import vectors { vec2 }
+import ./change { Change }
 import ./chart
 import ./marks
 import ./paint
@@ -50,4 +51,23 @@ pub fn speed_scale(top_knots: Int) -> Html {
     <rect y="1" width="{width}" height="17" stroke="#2b2a33" fill="url(#speeds)"/>
     {labels}<text x="{width + 12.0}" y="14" font-weight="bold">Knots</text>
     """
+}
+
+// These take all of the key but the far right.
+pub fn classes(calm_knots: F64) -> List<Html> {
+  Change.all.map(class => {
+    (name, meaning) = match class {
+      :reversing => ("Reversing", "turns by 120° or more")
+      :turning => ("Turning", "turns by 46° to 119°")
+      :steady => ("Steady", "turns by 45° or less")
+      :calm => ("Calm", "under {calm_knots} knots in either season")
+    }
+
+    entry(235.0 * F64(Int(class)), swatch(paint.class_color(class)), name, meaning)
+  })
+}
+
+// This goes at the far right.
+pub fn blank(reach_km: F64) -> Html {
+  entry(980.0, swatch(paint.paper), "Blank", "no reading within {reach_km} km")
 }

@@ -4,17 +4,20 @@ import io
 import system
 import ./atlas { Atlas, Plan, Plate }
 import ./blend
+import ./change
 import ./coast
 import ./readings { Season }
 import ./view { View }
 
-// Paints each season's winds as flowing strokes.
+// Paints each season's winds as flowing strokes, and a map of where they reverse.
 data Options {
   readings: cli.File,            // a CSV file with the columns season, lat, lon, from and knots
   out: cli.File,                 // the folder to save the maps in
   coast: cli.File?,              // a GeoJSON file of land, shores and named harbors
   view: View?,                   // the maps' edges in degrees, which otherwise fit the readings
   reach: blend.ReachKm = 600.0,  // leave blank what's farther than this from every reading
+  calm: change.CalmKnots = 3.0,  // a wind slower than this is calm
+  compare: List<Text>,           // give this twice, to choose two seasons from more
   size: view.Resolution = 1500,  // pixels along a map's longer side
   seed: Int = 1,                 // chooses the noise that's smeared
 }
@@ -24,6 +27,8 @@ Options is cli.Cli {
   out as "-o --out FOLDER"
   view as "--view W,S,E,N"
   reach as "--reach KM"
+  calm as "--calm KNOTS"
+  compare as "--compare SEASON"
 }
 
 // Each holds the message for the user.
@@ -55,6 +60,26 @@ fn choose_view(options: Options, seasons: [Season]) -> View {
     else fail Failure.bad_input("the readings are all too near a pole for a Mercator chart")
 }
 
+fn find_season(seasons: [Season], name: Str) -> Size {
+  seasons.find_where(season => season.name == name)
+    else fail Failure.bad_input("there's no season called \"{name}\"")
+}
+
+// The positions of the two seasons that the reversal map compares.
+fn choose_pair(names: [Text], seasons: [Season]) -> (Size, Size) {
+  known = seasons.map(season => "\"{season.name}\"").join(", ")
+  if seasons.size < 2 {
+    fail Failure.bad_input("two seasons are needed, and there's only {known}")
+  }
+
+  match names {
+    [] if seasons.size == 2 => (0, 1)
+    [first, second] if first != second =>
+      (find_season(seasons, first), find_season(seasons, second))
+    else => fail Failure.bad_input("give --compare twice, to choose two of {known}")
+  }
+}
+
 fn is_input(options: Options, path: Path) -> Bool {
   io.is_same_file(path, options.readings.path())
     or (options.coast is some(file) and io.is_same_file(path, file.path()))
@@ -78,18 +103,34 @@ fn save(options: Options, name: Str, plate: Plate) {
 
 fn run(options: Options) {
   seasons = read_seasons(options.readings)
+  (first_at, second_at) = choose_pair(options.compare, seasons)
   plan = Plan {
     area: choose_view(options, seasons),
     coast: if options.coast is some(file) { read_coast(file) } else { [] },
     resolution: options.size,
     reach: options.reach,
+    calm: options.calm,
     seed: options.seed,
   }
 
   maps = Atlas(plan, seasons)
-  for index, season in seasons {
-    save(options, atlas.season_file(index + 1, season.name), maps.season_map(maps.study(season)))
+
+  // A study is large, so only these two are kept.
+  first = maps.study(seasons[first_at])
+  second = maps.study(seasons[second_at])
+  for at, season in seasons {
+    plate = if at == first_at {
+      maps.season_map(first)
+    } else if at == second_at {
+      maps.season_map(second)
+    } else {
+      maps.season_map(maps.study(season))
+    }
+
+    save(options, atlas.season_file(at + 1, season.name), plate)
   }
+
+  save(options, "reversal.svg", maps.reversal_map(first, second))
 }
 
 fn report(exit_code: u8, message: Str) -> u8 {

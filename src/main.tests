@@ -15,11 +15,12 @@ fn refusal(message: Str) -> CommandResult {
   CommandResult { exit_code: 2, stderr: "monsoon: {message}\n" }
 }
 
-test "it saves a map of each season" with scenarios {
+test "it saves a map of each season, and one of the reversal" with scenarios {
   with_readings(two_seasons, () => {
     expect draw() == CommandResult {
       stdout: "1-winter.svg: 1 reading, wind on 100.0% of the map, 0 whirls\n"
-        + "2-summer.svg: 1 reading, wind on 100.0% of the map, 0 whirls\n",
+        + "2-summer.svg: 1 reading, wind on 100.0% of the map, 0 whirls\n"
+        + "reversal.svg: 100.0% reversing, 0.0% turning, 0.0% steady, 0.0% calm\n",
     }
 
     expect saved("1-winter.svg").contains("<title>Winter</title>")
@@ -32,7 +33,7 @@ fn without_pixels(svg: Str) -> Text {
 }
 
 test "a seed repeats its maps, and another changes only the brushwork" with scenarios {
-  name = each("1-winter.svg", "2-summer.svg")
+  name = each("1-winter.svg", "2-summer.svg", "reversal.svg")
   with_readings(two_seasons, () => {
     summary = draw("--seed 5")
     first = saved(name)
@@ -53,6 +54,7 @@ test "a season's name can't add markup or leave the folder" with scenarios {
 test "bad readings are refused before anything is saved" with scenarios {
   (text, message) = each(
     (header + "", "winds.csv: there are no readings"),
+    (header + "Winter,10,60,45,15", `two seasons are needed, and there's only "Winter"`),
     (two_seasons.replace("25\n", "999\n"), "winds.csv: knots: must be 0 to 250 knots, on line 3"),
     (
       two_seasons.replace("10,", "90,"),
@@ -105,5 +107,40 @@ test "a cyclone is marked at its eye, turning its own way" with scenarios {
     at_the_eye = "translate(599.3 600)'><path class='whirl' transform="
     expect saved("1-winter.svg").contains("{at_the_eye}'scale(1 1)'")
     expect saved("2-summer.svg").contains("{at_the_eye}'scale(-1 1)'")
+  })
+}
+
+test "any two of several seasons can be compared" with scenarios {
+  with_readings(two_seasons + "Spring,10,60,135,8\nAutumn,10,60,40,4\n", () => {
+    unclear =
+      refusal(`give --compare twice, to choose two of "Winter", "Summer", "Spring", "Autumn"`)
+    expect draw() == unclear
+    expect draw("--compare Winter --compare Winter") == unclear
+    expect draw("--compare Winter --compare Fall") == refusal(`there's no season called "Fall"`)
+
+    expect draw("--compare Spring --compare Winter").stdout.contains("100.0% turning")
+    expect saved("reversal.svg").contains("Spring (pale arrows) and Winter (dark arrows)")
+    for at, name in ["Winter", "Summer", "Spring", "Autumn"] {
+      expect saved("{at + 1}-{name.lower_ascii()}.svg").contains("<title>{name}</title>")
+    }
+
+    expect draw("--compare Winter --compare Autumn").stdout.contains("100.0% steady")
+    expect draw("--compare Winter --compare Autumn --calm 5").stdout.contains("100.0% calm")
+  })
+}
+
+test "a view far from every reading is blank" with scenarios {
+  with_readings(two_seasons, () => {
+    summary = draw("--view -40,-10,-20,10").stdout
+    expect summary.count("wind on 0.0% of the map") == 2
+    expect summary.ends_with("reversal.svg: no pixel has a wind in both seasons\n")
+  })
+}
+
+test "an option that's out of range is refused" with scenarios {
+  option = each("--size 8001", "--reach 0", "--calm 0", "--view 90,0,30,10")
+  with_readings(two_seasons, () => {
+    refused = run_command("winds.csv -o maps {option}")
+    expect refused.exit_code == 2 and refused.stderr.contains(option.cut(' ').0)
   })
 }
