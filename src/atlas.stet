@@ -85,7 +85,7 @@ pub fn Atlas.season_map(self, study: Study) -> Plate uses nothing {
         740.0,
         key.on_paint(marks.whirl_symbol(:clockwise, 10.0)),
         "Whirl",
-        "the wind circles this way",
+        "the wind goes round",
       ),
       key.blank(@plan.reach),
     ],
@@ -105,7 +105,7 @@ fn Atlas.paired_arrows(self, first: Study, second: Study, changes: Grid<Change?>
     if changes.cells[index] is none | some(:calm) { continue }
 
     heading = first.winds.cells[index]?.wind.on_map().normalize() else panic("it isn't calm here")
-    aside = heading.perpendicular() * 6.5
+    aside = heading.perpendicular() * 8.0
     first_sites.push(site + aside)
     second_sites.push(site - aside)
   }

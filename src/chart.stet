@@ -81,6 +81,11 @@ fn graduations(area: View, extent: Vec2<F64>) -> List<Html> {
   parts
 }
 
+// Shrinks a long heading to fit the sheet. A letter is taken to be 0.6 times as wide as it's tall.
+fn fitting_size(heading: Str, font_size: F64) -> F64 {
+  min(font_size, (map_side / (0.6 * F64(heading.char_count()))).round_to(1))
+}
+
 const style: Html = embed "style.html"
 
 pub fn Sheet.svg(self) -> Text {
@@ -96,7 +101,8 @@ pub fn Sheet.svg(self) -> Text {
     {style}
     <rect width="100%" height="100%" fill="rgb({paper.red()},{paper.green()},{paper.blue()})"/>
     <g transform="translate({sheet_width / 2.0} 0)" text-anchor="middle">
-    <text class="title" y="64">{@title}</text><text class="subtitle" y="96">{@subtitle}</text></g>
+    <text y="64" font-size="{fitting_size(@title, 38.0)}">{@title}</text>
+    <text class="subtitle" y="96" font-size="{fitting_size(@subtitle, 18.0)}">{@subtitle}</text></g>
     <g transform="translate({left} {header_height})">
     <svg width="{extent.x}" height="{extent.y}">
     <image width="100%" height="100%" preserveAspectRatio="none" href="{pixels}"/>

@@ -108,7 +108,10 @@ pub fn arrow(points: Arrow, ink: Ink) -> Html {
   barb = back.perpendicular() * 3.6
   path =
     path_through(points) + path_through([tip + back * 7.0 + barb, tip, tip + back * 7.0 - barb])
-  "<path class='arrow {ink.name}' d='{path}'/>\n"
+
+  // Pale ink alone would be lost on the colors of the fastest winds.
+  shadow: Html = if ink is :pale { "<path class='arrow shadow' d='{path}'/>" } else { "" }
+  "{shadow}<path class='arrow {ink.name}' d='{path}'/>\n"
 }
 
 pub fn arrows_at(sites: [Vec2<F64>], flow: Flow, area: View, ink: Ink) -> List<Html> {

@@ -31,8 +31,10 @@ const speed_ramp = [
 // How far a unit of texture changes the lightness.
 const contrast = 0.26
 
-// With less support than this the brush runs dry, so the paint ends in streaks before reach does.
+// With less support than this the brush runs dry, and the paint ends in streaks. A thin wash goes
+// on to the end of the reach, so that only a pixel with no wind looks blank.
 const full_support = 0.004
+const wash = 0.14
 
 fn speed_pigment(share: F64) -> Pigment {
   require 0.0 <= share <= 1.0
@@ -46,9 +48,9 @@ fn speed_pigment(share: F64) -> Pigment {
 pub fn speed_color(share: F64) -> Color { color_of(speed_pigment(share)) }
 
 table class_code(class: Change) -> Str {
-  :reversing => "#c8503c"
-  :turning   => "#e8b04a"
-  :steady    => "#24749a"
+  :reversing => "#b8564a"
+  :turning   => "#e2b45e"
+  :steady    => "#2b6f8e"
   :calm      => "#aaa6bd"
 }
 
@@ -61,7 +63,7 @@ fn brushed(base: Pigment, stroke: F64) -> Pigment { base + vec3(contrast * strok
 fn speed_pixel(estimate: Estimate, stroke: F64, top_knots: Int) -> Color {
   wet = brushed(speed_pigment(estimate.wind.knots() / F64(top_knots)), stroke)
   load = (F64(estimate.support) / full_support).sqrt()
-  cover = (3.0 * load - 1.0 - 3.0 * stroke).clamp(0.0, 1.0)
+  cover = (3.0 * load - 1.0 - 3.0 * stroke).clamp(wash, 1.0)
   color_of(paper_pigment.mix(wet, cover))
 }
 
@@ -81,7 +83,7 @@ pub fn speeds(winds: Field, texture: Texture, top_knots: Int) -> Grid<Color> {
   Grid { width: winds.width, height: winds.height, cells }
 }
 
-// The strokes are softer here, and the paint doesn't run dry, so that every pixel's class shows.
+// The paint doesn't run dry here, so that every pixel's class shows.
 pub fn classes(changes: Grid<Change?>, texture: Texture) -> Grid<Color> {
   require texture.width == changes.width, texture.height == changes.height
   claim result.width == changes.width and result.height == changes.height
@@ -91,7 +93,7 @@ pub fn classes(changes: Grid<Change?>, texture: Texture) -> Grid<Color> {
 
   cells = parallel.filled_by(changes.cells.size, index => {
     class = changes.cells[index] else return paper
-    color_of(brushed(class_pigments[Int(class)], 0.6 * F64(texture.cells[index])))
+    color_of(brushed(class_pigments[Int(class)], texture.cells[index]))
   })
 
   Grid { width: changes.width, height: changes.height, cells }

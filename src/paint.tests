@@ -1,6 +1,7 @@
 import vectors { vec2 }
 import ./flow { Flow }
 import ./samples
+import ./wind { Wind }
 
 test "the scale runs from indigo to orange" {
   expect speed_color(0.0) == hex("#1c2552")
@@ -22,4 +23,9 @@ test "a brushed pixel is nearer to its own class's color than to any other" {
     expect Change.all.min_by(other => (pigment(class_color(other)) - pigment(color)).length())
       == class
   }
+}
+
+test "a wind at the very edge of reach doesn't look blank" {
+  faint = Estimate { wind: Wind.blowing_from(0.0, F64(each(0..20))), support: 0.0 }
+  expect speed_pixel(faint, each(-0.5, 0.0, 0.5), 20) != paper
 }

@@ -1,8 +1,7 @@
 <style>
 svg { font: 14px Georgia, "Liberation Serif", serif; stroke-linecap: round; stroke-linejoin: round }
 text { fill: #2b2a33 }
-.title { font-size: 38px }
-.subtitle { font-size: 18px; font-style: italic; fill: #5d564c }
+.subtitle { font-style: italic; fill: #5d564c }
 .rule { fill: none; stroke: #2b2a33 }
 .veil { opacity: 0.88 }
 .land { fill: #e9d9b6; fill-rule: evenodd; stroke: #3d3226; stroke-width: 1.2 }
@@ -12,6 +11,7 @@ text { fill: #2b2a33 }
 .harbor text { font-size: 17px; font-style: italic; stroke: #efe4c9; stroke-width: 3.5; paint-order: stroke }
 .whirl { fill: none; stroke: #ffd166; stroke-width: 2.6 }
 .arrow { fill: none; stroke-width: 1.8 }
+.shadow { stroke: #1d1a2e; stroke-width: 4; stroke-opacity: 0.28 }
 .pale { stroke: #fffaf0 }
 .dark { stroke: #1d1a2e }
 </style>
