@@ -83,6 +83,9 @@ pub fn speeds(winds: Field, texture: Texture, top_knots: Int) -> Grid<Color> {
   Grid { width: winds.width, height: winds.height, cells }
 }
 
+// Eases off the strongest strokes, which could otherwise pass for another class's color.
+fn softened(stroke: F64) -> F64 { 0.35 * (stroke / 0.3).tanh() }
+
 // The paint doesn't run dry here, so that every pixel's class shows.
 pub fn classes(changes: Grid<Change?>, texture: Texture) -> Grid<Color> {
   require texture.width == changes.width, texture.height == changes.height
@@ -93,7 +96,7 @@ pub fn classes(changes: Grid<Change?>, texture: Texture) -> Grid<Color> {
 
   cells = parallel.filled_by(changes.cells.size, index => {
     class = changes.cells[index] else return paper
-    color_of(brushed(class_pigments[Int(class)], texture.cells[index]))
+    color_of(brushed(class_pigments[Int(class)], softened(texture.cells[index])))
   })
 
   Grid { width: changes.width, height: changes.height, cells }
