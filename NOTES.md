@@ -16,3 +16,20 @@
 5. Strokes lie along the wind, and arrows point the way that it blows.
 6. A whirl is marked only where the wind goes all the way round, and the mark turns the same way.
 7. The same files, options and seed give the same maps, and the seed changes only the brushwork.
+
+## Other rules
+- A turn is counted to the nearest degree, so readings exactly 120° apart are reversing.
+- Nearer readings weigh more. The blend is smoothed, so at a reading's own place its neighbors count
+  a little too. Readings at the same place are averaged.
+- Land doesn't block the wind. It's a pale veil over the strokes, and its pixels are classed too.
+- The printed shares count pixels, not area. The reversal map's are shares of the classed pixels.
+- On a season's map, the paint thins to a wash in about the last tenth of the reach.
+- All seasons share one scale of speeds, which ends at the next 5 knots above the fastest reading.
+- A whirl is judged on the circle that marks it, so one that's smaller than the mark, or is cut by a
+  blank or the map's edge, isn't marked. Nor is wind that spirals nearly straight in or out.
+- A reading of over 250 knots is refused, as a mistake or a marker for missing data.
+- Maps are in Mercator's projection, and end at 85° north and south. To cross the date line, write
+  the view's or the readings' longitudes on past 180.
+- Seasons' names are compared exactly, apart from spaces around them.
+- A run replaces maps of the same names, one at a time, and leaves other files. It never replaces
+  one of its inputs.
