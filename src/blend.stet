@@ -77,6 +77,8 @@ pub fn Survey.estimate(self, point: Vec3<F64>) -> Estimate? {
     invariant (total == 0) == every s in @stations[..at] { not is_within(s, @reach, point) }
     invariant total == @stations[..at].sum(s => weight(s, @reach, point))
     invariant east == @stations[..at].sum(s => weight(s, @reach, point) * s.wind.east)
+
+    // The prover can find this one alone, but it shows that both components are summed alike.
     invariant north == @stations[..at].sum(s => weight(s, @reach, point) * s.wind.north)
     invariant every quarter: wind.Quarter {
       if wind.part_toward(quarter, east, north) > 0 {
