@@ -26,9 +26,37 @@ fn is_calm(air: Wind, limit: CalmLimit) -> Bool {
 
 spec fn dot(a: Wind, b: Wind) -> Int { a.east * b.east + a.north * b.north }
 spec fn blows(air: Wind, limit: Int) -> Bool { dot(air, air) > (limit - 1) * (limit - 1) }
+spec fn cross(a: Wind, b: Wind) -> Int { a.east * b.north - a.north * b.east }
+
+// The claims' angles are worked out from degrees, so that they owe nothing to the slopes above.
+// Both parts are in billionths.
+data Angle { cosine: Int, sine: Int }
+
+fn Angle.of_degrees(degrees: F64) -> Angle {
+  [some(cosine), some(sine)] = [degrees.to_radians().cos(), degrees.to_radians().sin()].map(
+    part => (part * 1e9).round().to_int()
+  ) else panic("an angle is finite")
+  Angle { cosine, sine }
+}
+
+const just_steady = Angle.of_degrees(45.499)
+const just_past_steady = Angle.of_degrees(45.501)
+const nearly_reversing = Angle.of_degrees(119.499)
+const just_reversing = Angle.of_degrees(119.501)
+
+// The sine of `angle` minus the turn isn't negative, whichever way the wind turns.
+spec fn turns_at_most(a: Wind, b: Wind, angle: Angle) -> Bool {
+  angle.sine * dot(a, b) - angle.cosine * cross(a, b).abs() >= 0
+}
 
 pub fn classify(a: Wind, b: Wind, limit: CalmLimit) -> Change {
   claim (result == :calm) == not (blows(a, limit) and blows(b, limit))
+
+  // The lines are at 45.5 and 119.5 degrees, to a thousandth of a degree.
+  claim if result != :calm and turns_at_most(a, b, just_steady) { result == :steady }
+  claim if result == :steady { turns_at_most(a, b, just_past_steady) }
+  claim if result == :reversing { not turns_at_most(a, b, nearly_reversing) }
+  claim if result != :calm and not turns_at_most(a, b, just_reversing) { result == :reversing }
 
   // A reversing wind has turned by more than a right angle, and a steady one by less.
   claim if result == :reversing { dot(a, b) < 0 }

@@ -23,6 +23,19 @@ test "the class follows the angle between two bearings" (
   }
 }
 
+test "a turn counts to the nearest degree, to the left or the right" (from: Degrees) {
+  (turn, class) = each(
+    (45.49, Change.steady),
+    (45.51, Change.turning),
+    (119.49, Change.turning),
+    (119.51, Change.reversing),
+  )
+
+  to = (F64(from) + each(turn, -turn)).floor_mod(360.0)
+  expect classify(Wind.blowing_from(F64(from), 20.0), Wind.blowing_from(to, 30.0), three_knots)
+    == class
+}
+
 test "a wind just under the limit is calm, and one at the limit isn't" {
   gale = Wind.blowing_from(0.0, 40.0)
   for bearing in 0..360 {
