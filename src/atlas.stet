@@ -12,11 +12,12 @@ import ./grid { Grid }
 import ./key
 import ./marks
 import ./paint
-import ./readings { Season }
+import ./readings { Reading, Season }
 import ./strokes { Texture }
 import ./view { Resolution, View }
 import ./whirls
 import ./wind
+import ./globe
 
 pub data Plan {
   area: View,
@@ -43,11 +44,41 @@ fn top_of_scale(seasons: [Season]) -> Int {
 }
 
 pub fn Atlas.new(plan: Plan, seasons: [Season]) -> Atlas uses nothing {
+  claim identical(result.plan, plan)
+
   (width, height) = plan.area.pixels(plan.resolution)
   Atlas { plan, top_knots: top_of_scale(seasons), grain: strokes.noise(width, height, plan.seed) }
 }
 
+// Whether a reading is within the plan's reach of the pixel at `index`. Only claims use this.
+fn Atlas.reaches(self, reading: Reading, index: Size) -> Bool {
+  (width, height) = (@grain.width, @grain.height)
+  pixel = field.position(@plan.area, width, height, index % width, index / width)
+  reach = globe.chord(@plan.reach)
+  (reading.place.position() - pixel).length_squared() <= reach * reach
+}
+
 pub fn Atlas.study(self, season: Season) -> Study uses nothing {
+  claim result.winds.width == @grain.width and result.winds.height == @grain.height
+  claim every index, cell in result.winds.cells {
+    (cell is none) == every reading in season.readings { not @reaches(reading, index) }
+  }
+
+  // A pixel's wind blows toward a quarter only if one of this season's readings near it does.
+  claim every index, cell in result.winds.cells {
+    every quarter: wind.Quarter {
+      if cell is some(found) and found.wind.toward(quarter) > 0 {
+        any reading in season.readings {
+          @reaches(reading, index) and reading.wind.toward(quarter) > 0
+        }
+      }
+    }
+  }
+
+  // The strokes and the arrows follow those same winds.
+  claim identical(result.flow, Flow(result.winds))
+  claim identical(result.texture, strokes.smear(@grain, result.flow))
+
   winds = field.fill(Survey(season.readings, @plan.reach), @plan.area, @grain.width, @grain.height)
   flow = Flow(winds)
   texture = strokes.smear(@grain, flow)

@@ -20,6 +20,15 @@ pub data Survey { stations: List<Station>, reach: F64 }
 pub data Estimate { wind: Wind, support: F32 }
 
 pub fn Survey.new(readings: [Reading], reach: ReachKm) -> Survey {
+  claim identical(result.reach, globe.chord(reach))
+
+  // No reading is dropped, moved or altered.
+  claim result.stations.size == readings.size
+  claim every at, reading in readings {
+    identical(result.stations[at].position, reading.place.position())
+      and result.stations[at].wind == reading.wind
+  }
+
   stations = readings.map(each => Station { position: each.place.position(), wind: each.wind })
   Survey { stations, reach: globe.chord(reach) }
 }

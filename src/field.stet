@@ -8,7 +8,7 @@ import ./view { View }
 pub type Field = Grid<Estimate?>
 
 // Where the middle of a pixel is on the globe.
-fn position(area: View, width: Size, height: Size, x: Int, y: Int) -> Vec3<F64> {
+pub fn position(area: View, width: Size, height: Size, x: Int, y: Int) -> Vec3<F64> {
   area.place_at(grid.center(x, y) / vec2(F64(width), F64(height))).position()
 }
 
@@ -23,6 +23,10 @@ pub fn fill(survey: Survey, area: View, width: Size, height: Size) -> Field {
         position(area, width, height, index % width, index / width),
       )
     }
+  }
+
+  claim every index, cell in result.cells {
+    identical(cell, survey.estimate(position(area, width, height, index % width, index / width)))
   }
 
   grid.filled_by(width, height, (x, y) => survey.estimate(position(area, width, height, x, y)))
