@@ -92,6 +92,16 @@ fn Atlas.arrow_sites(self) -> List<Vec2<F64>> {
 }
 
 pub fn Atlas.season_map(self, study: Study) -> Plate uses nothing {
+  claim before Sheet.svg(drawn) {
+    drawn.picture.cells.size == study.winds.cells.size and every index, cell in study.winds.cells {
+      if cell is none { drawn.picture.cells[index] == paint.paper }
+    }
+  }
+
+  // The paint and its key have the one scale that all seasons share.
+  claim before paint.speeds(_, _, top_knots) { top_knots == @top_knots }
+  claim before key.speed_scale(top_knots) { top_knots == @top_knots }
+
   source = study.reading_count.with_noun("reading", "readings")
   pixel = marks.pixel_size(study.winds, @plan.area)
 
@@ -154,6 +164,18 @@ fn shares(changes: Grid<Change?>) -> Text {
 }
 
 pub fn Atlas.reversal_map(self, first: Study, second: Study) -> Plate uses nothing {
+  claim before Sheet.svg(drawn) {
+    drawn.picture.cells.size == first.winds.cells.size
+      and drawn.picture.cells.size == second.winds.cells.size
+      and every index, color in drawn.picture.cells {
+        if first.winds.cells[index] is some(a) and second.winds.cells[index] is some(b) {
+          paint.is_shade_of(color, change.classify(a.wind, b.wind, wind.to_units(@plan.calm)))
+        } else {
+          color == paint.paper
+        }
+      }
+  }
+
   changes = change.compare(first.winds, second.winds, wind.to_units(@plan.calm))
 
   // The seasons' strokes line up where the wind reverses or holds, and cross where it turns.

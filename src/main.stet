@@ -102,6 +102,14 @@ fn save(options: Options, name: Str, plate: Plate) {
 }
 
 fn run(options: Options) {
+  claim before Atlas.new(plan, _) {
+    plan.reach == options.reach
+      and plan.calm == options.calm
+      and plan.resolution == options.size
+      and plan.seed == options.seed
+      and (options.view is none or options.view == plan.area)
+  }
+
   seasons = read_seasons(options.readings)
   (first_at, second_at) = choose_pair(options.compare, seasons)
   plan = Plan {

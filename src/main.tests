@@ -129,6 +129,14 @@ test "any two of several seasons can be compared" with scenarios {
   })
 }
 
+test "the reach decides how much of a map has wind" with scenarios {
+  // The view is about 1100 km square, and the four pixels nearest the reading are 49 km from it.
+  (km, share) = each((48, "0.0%"), (50, "1.6%"), (750, "100.0%"))
+  with_readings(two_seasons.replace("10,", "0,"), () => {
+    expect draw("--view 55,-5,65,5 --reach {km}").stdout.count("wind on {share} of the map") == 2
+  })
+}
+
 test "a view far from every reading is blank" with scenarios {
   with_readings(two_seasons, () => {
     summary = draw("--view -40,-10,-20,10").stdout

@@ -86,17 +86,29 @@ pub fn speeds(winds: Field, texture: Texture, top_knots: Int) -> Grid<Color> {
 // Eases off the strongest strokes, which could otherwise pass for another class's color.
 fn softened(stroke: F64) -> F64 { 0.35 * (stroke / 0.3).tanh() }
 
+fn class_pixel(class: Change, stroke: F32) -> Color {
+  color_of(brushed(class_pigments[Int(class)], softened(stroke)))
+}
+
+pub spec fn is_shade_of(color: Color, class: Change) -> Bool {
+  any stroke: F32 { color == class_pixel(class, stroke) }
+}
+
 // The paint doesn't run dry here, so that every pixel's class shows.
 pub fn classes(changes: Grid<Change?>, texture: Texture) -> Grid<Color> {
   require texture.width == changes.width, texture.height == changes.height
   claim result.width == changes.width and result.height == changes.height
   claim every index, cell in changes.cells {
-    if cell is none { result.cells[index] == paper }
+    if cell is some(class) {
+      is_shade_of(result.cells[index], class)
+    } else {
+      result.cells[index] == paper
+    }
   }
 
   cells = parallel.filled_by(changes.cells.size, index => {
     class = changes.cells[index] else return paper
-    color_of(brushed(class_pigments[Int(class)], softened(texture.cells[index])))
+    class_pixel(class, texture.cells[index])
   })
 
   Grid { width: changes.width, height: changes.height, cells }

@@ -25,6 +25,15 @@ test "a brushed pixel is nearer to its own class's color than to any other" {
   }
 }
 
+test "no stroke is strong enough to make one class look like another, or like a blank" {
+  class = each(Change.all)
+  swatches = Change.all.map(class_color) + [paper]
+  for hundredths in -500..=500 {
+    shade = pigment(class_pixel(class, F32(hundredths) / 100.0))
+    expect swatches.min_by(swatch => (pigment(swatch) - shade).length()) == class_color(class)
+  }
+}
+
 test "a wind at the very edge of reach doesn't look blank" {
   faint = Estimate { wind: Wind.blowing_from(0.0, F64(each(0..20))), support: 0.0 }
   expect speed_pixel(faint, each(-0.5, 0.0, 0.5), 20) != paper
