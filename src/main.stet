@@ -34,6 +34,9 @@ Options is cli.Cli {
 // Each holds the message for the user.
 type Failure = bad_input(Text) | write_failed(Text)
 
+// `save` is the only way to change a file.
+claim never uses files except [files.read, save]
+
 fn read_text(file: cli.File) -> Text {
   io.read_text(file.path()) catch e { fail Failure.bad_input("{e.unquoted()}") }
 }
@@ -81,11 +84,19 @@ fn choose_pair(names: [Text], seasons: [Season]) -> (Size, Size) {
 }
 
 fn is_input(options: Options, path: Path) -> Bool {
+  claim if succeeds and not result {
+    io.is_same_file(path, options.readings.path()) returned false
+      and if options.coast is some(file) { io.is_same_file(path, file.path()) returned false }
+  }
+
   io.is_same_file(path, options.readings.path())
     or (options.coast is some(file) and io.is_same_file(path, file.path()))
 }
 
 fn save(options: Options, name: Str, plate: Plate) {
+  claim before io.save(target, _, _) { last is_input(path: target) returned false }
+  claim if succeeds { io.save returned _ }
+
   path: Path = "{options.out.path()}/{name}"
   {
     if is_input(options, path) {
@@ -109,6 +120,9 @@ fn run(options: Options) {
       and plan.seed == options.seed
       and (options.view is none or options.view == plan.area)
   }
+
+  claim if fails :bad_input(_) { save never called }
+  claim if succeeds { save never failed }
 
   seasons = read_seasons(options.readings)
   (first_at, second_at) = choose_pair(options.compare, seasons)

@@ -88,10 +88,46 @@ test "a map never replaces an input" with scenarios {
   })
 }
 
+test "a map never replaces the coast, however its path is written" with scenarios {
+  shore = `{"type":"LineString","coordinates":[[59,9],[61,9]]}`
+  path = each("maps/reversal.svg", "./maps/reversal.svg")
+  with_readings(two_seasons, () => {
+    write_file("maps/reversal.svg", shore)
+    refused = draw("--coast {path}")
+    expect refused.exit_code == 3
+    expect refused.stderr == "monsoon: saving reversal.svg would replace an input\n"
+    expect saved("reversal.svg") == shore
+  })
+}
+
+test "whatever fails, each map is the old one or the new one" with scenarios {
+  names = ["1-winter.svg", "2-summer.svg", "reversal.svg"]
+  strip = "--view 58,9.9,62,10.1"  // One row of pixels is quick to paint.
+  with_readings(two_seasons, () => {
+    expect draw(strip).exit_code == 0
+    finished = names.map(saved)
+    for name in names { write_file("maps/{name}", "An old map") }
+    write_file("maps/caption.txt", "A caption")
+
+    exit_code = simulate(() => draw(strip).exit_code)
+    for at, name in names {
+      expect saved(name) == finished[at] or (exit_code != 0 and saved(name) == "An old map")
+    }
+
+    expect saved("caption.txt") == "A caption"
+  })
+}
+
+test "two runs into one folder at once leave whole maps" with scenarios {
+  command = "winds.csv -o maps --size 16 --view 58,9.9,62,10.1"
+  with_readings(two_seasons, () => scenarios.check_concurrent(command, command))
+}
+
 test "a coast is drawn on the maps, and a bad one is refused" with scenarios {
   with_readings(two_seasons, () => {
     write_file("coast.json", `{"type":"Circle"}`)
     expect draw("--coast coast.json") == refusal(`coast.json: "type": isn't a GeoJSON type`)
+    expect read_file("maps/1-winter.svg") is none
 
     write_file("coast.json", `{"type":"Polygon","coordinates":[[[59,9],[61,9],[60,11],[59,9]]]}`)
     expect draw("--coast coast.json").exit_code == 0
