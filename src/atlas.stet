@@ -39,8 +39,12 @@ pub data Plate { svg: Text, summary: Text }
 // A blend is no faster than the fastest reading, so the scale ends at the next 5 knots above that.
 fn top_of_scale(seasons: [Season]) -> Int {
   speeds = seasons.flat_map(season => season.readings.map(reading => reading.wind.knots()))
-  fastest = speeds.max()?.to_int() else panic("a season has a reading")
-  (fastest + 1).round_up(5)
+  fastest = speeds.max() else panic("a season has a reading")
+
+  // Rounding to a vector can take most of a unit off a reading's speed, as it does at 10 knots
+  // from the north-east.
+  whole_knots = (fastest + 1.0 / F64(wind.units_per_knot)).to_int() else panic("a speed is finite")
+  (whole_knots + 1).round_up(5)
 }
 
 pub fn Atlas.new(plan: Plan, seasons: [Season]) -> Atlas uses nothing {
