@@ -70,6 +70,9 @@ fn find_season(seasons: [Season], name: Str) -> Size {
 
 // The positions of the two seasons that the reversal map compares.
 fn choose_pair(names: [Text], seasons: [Season]) -> (Size, Size) {
+  // A season that was compared with itself would look steady everywhere.
+  claim if succeeds { result.0 != result.1 }
+
   known = seasons.map(season => "\"{season.name}\"").join(", ")
   if seasons.size < 2 {
     fail Failure.bad_input("two seasons are needed, and there's only {known}")
@@ -77,8 +80,8 @@ fn choose_pair(names: [Text], seasons: [Season]) -> (Size, Size) {
 
   match names {
     [] if seasons.size == 2 => (0, 1)
-    [first, second] if first != second =>
-      (find_season(seasons, first), find_season(seasons, second))
+    [first, second] if first.trim() != second.trim() =>
+      (find_season(seasons, first.trim()), find_season(seasons, second.trim()))
     else => fail Failure.bad_input("give --compare twice, to choose two of {known}")
   }
 }

@@ -165,6 +165,15 @@ test "any two of several seasons can be compared" with scenarios {
   })
 }
 
+test "a season's name is matched exactly, apart from spaces around it" with scenarios {
+  with_readings(two_seasons, () => {
+    expect draw(`--compare " Winter" --compare "Summer "`) == draw()
+    expect draw(`--compare Winter --compare " Winter"`)
+      == refusal(`give --compare twice, to choose two of "Winter", "Summer"`)
+    expect draw("--compare Summer --compare winter") == refusal(`there's no season called "winter"`)
+  })
+}
+
 test "the reach decides how much of a map has wind" with scenarios {
   // The view is about 1100 km square, and the four pixels nearest the reading are 49 km from it.
   (km, share) = each((48, "0.0%"), (50, "1.6%"), (750, "100.0%"))
