@@ -80,11 +80,11 @@ pub fn Atlas.study(self, season: Season) -> Study uses nothing {
   }
 
   // The strokes and the arrows follow those same winds.
-  claim identical(result.flow, Flow(result.winds))
+  claim identical(result.flow, Flow(result.winds, marks.pixel_size(result.winds, @plan.area)))
   claim identical(result.texture, strokes.smear(@grain, result.flow))
 
   winds = field.fill(Survey(season.readings, @plan.reach), @plan.area, @grain.width, @grain.height)
-  flow = Flow(winds)
+  flow = Flow(winds, marks.pixel_size(winds, @plan.area))
   texture = strokes.smear(@grain, flow)
   Study { name: season.name, reading_count: season.readings.size, winds, flow, texture }
 }

@@ -1,4 +1,3 @@
-import vectors { vec2 }
 import ./samples
 
 test "a step goes downwind, or upwind if it's negative" {
