@@ -26,18 +26,31 @@ fn may_be_still(winds: Field, x: Int, y: Int) -> Bool {
     and corners.any(air => air.north >= 0)
 }
 
+// The unit vector from a circle's center to one of the steps round it.
+fn spoke(step: Int, steps: Int) -> Vec2<F64> {
+  angle = tau * F64(step) / F64(steps)
+  vec2(angle.cos(), angle.sin())
+}
+
+// Returns none off the map, in a blank and in still air.
+fn heading_at(winds: Field, point: Vec2<F64>) -> Vec2<F64>? {
+  estimate = try winds.cells[try winds.index_under(point)]
+  estimate.wind.on_map().normalize()
+}
+
 // Walks round a circle a pixel at a time. Returns none unless the wind goes one way at every step.
 fn spin_around(winds: Field, center: Vec2<F64>, radius: F64) -> Spin? {
   steps = (tau * radius).ceil().to_int() else panic("a radius is finite")
-  var total_swirl = 0.0, previous: Vec2<F64>? = none
+
+  // The circle is closed, so the first step follows the last.
+  var previous = try heading_at(winds, center + spoke(steps - 1, steps) * radius)
+  var total_swirl = 0.0
   for step in 0..steps {
-    angle = tau * F64(step) / F64(steps)
-    outward = vec2(angle.cos(), angle.sin())
-    estimate = try winds.cells[try winds.index_under(center + outward * radius)]
-    heading = try estimate.wind.on_map().normalize()
+    outward = spoke(step, steps)
+    heading = try heading_at(winds, center + outward * radius)
 
     // Opposite winds that only slide past each other flip at the line between them.
-    if previous is some(before) and before.dot(heading) <= 0.0 { return none }
+    if previous.dot(heading) <= 0.0 { return none }
     previous = heading
 
     // The y axis points down, so this is positive for clockwise.

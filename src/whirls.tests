@@ -38,6 +38,24 @@ test "winds that slide past each other at any angle aren't a whirl" (degrees: u8
   expect find(winds, each(2.0, 5.0)).is_empty()
 }
 
+test "a hairpin bend isn't a whirl, whichever way it opens" {
+  radius = each(2.0, 5.0)
+  marked = List.filled_by(360, degrees => degrees).filter(degrees => {
+    opening = vec2(F64(degrees).to_radians().cos(), F64(degrees).to_radians().sin())
+    side = opening.perpendicular()
+
+    // The wind comes in along one side, goes round half a circle, and leaves along the other.
+    winds = samples.square(16, (east, north) => {
+      offset = vec2(east, north)
+      opening * offset.dot(side) - side * min(offset.dot(opening), 0.0)
+    })
+
+    not find(winds, radius).is_empty()
+  })
+
+  expect marked == []
+}
+
 test "a whirl isn't guessed at across a blank" {
   winds = samples.square(32, (east, north) => if east < 3.0 { vec2(north, -east) } else { none })
   expect find(winds, 5.0).is_empty()
