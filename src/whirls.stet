@@ -26,6 +26,10 @@ fn may_be_still(winds: Field, x: Int, y: Int) -> Bool {
     and corners.any(air => air.north >= 0)
 }
 
+fn steps_round(radius: F64) -> Int {
+  (tau * radius).ceil().to_int() else panic("a radius is finite")
+}
+
 // The unit vector from a circle's center to one of the steps round it.
 fn spoke(step: Int, steps: Int) -> Vec2<F64> {
   angle = tau * F64(step) / F64(steps)
@@ -38,14 +42,33 @@ fn heading_at(winds: Field, point: Vec2<F64>) -> Vec2<F64>? {
   estimate.wind.on_map().normalize()
 }
 
+// Whether there's a wind at this step round a whirl, and it blows the way that the whirl turns.
+// Only claims use this.
+fn goes_with(whirl: Whirl, winds: Field, radius: F64, step: Int) -> Bool {
+  outward = spoke(step, steps_round(radius))
+  heading = heading_at(winds, whirl.center + outward * radius) else return false
+  match whirl.spin {
+    :clockwise => outward.cross(heading) > 0.0
+    :counterclockwise => outward.cross(heading) < 0.0
+  }
+}
+
 // Walks round a circle a pixel at a time. Returns none unless the wind goes one way at every step.
 fn spin_around(winds: Field, center: Vec2<F64>, radius: F64) -> Spin? {
-  steps = (tau * radius).ceil().to_int() else panic("a radius is finite")
+  claim if result is some(spin) {
+    every step in 0..steps_round(radius) { goes_with(Whirl { center, spin }, winds, radius, step) }
+  }
+
+  steps = steps_round(radius)
 
   // The circle is closed, so the first step follows the last.
   var previous = try heading_at(winds, center + spoke(steps - 1, steps) * radius)
-  var total_swirl = 0.0
+  var total_swirl = 0.0, spin_so_far: Spin? = none
   for step in 0..steps {
+    invariant every earlier in 0..step {
+      spin_so_far is some(spin) and goes_with(Whirl { center, spin }, winds, radius, earlier)
+    }
+
     outward = spoke(step, steps)
     heading = try heading_at(winds, center + outward * radius)
 
@@ -55,17 +78,28 @@ fn spin_around(winds: Field, center: Vec2<F64>, radius: F64) -> Spin? {
 
     // The y axis points down, so this is positive for clockwise.
     swirl = outward.cross(heading)
-    if swirl == 0.0 or swirl * total_swirl < 0.0 { return none }
+    spin: Spin = if swirl > 0.0 {
+      :clockwise
+    } else if swirl < 0.0 {
+      :counterclockwise
+    } else {
+      return none
+    }
+
+    if spin_so_far is some(before) and before != spin { return none }
+    spin_so_far = spin
     total_swirl += swirl
   }
 
-  if total_swirl.abs() < min_swirl * F64(steps) { return none }
-  if total_swirl > 0.0 { :clockwise } else { :counterclockwise }
+  if total_swirl.abs() < min_swirl * F64(steps) { none } else { spin_so_far }
 }
 
 // The whirls that hold together at `radius` pixels from their centers.
 pub fn find(winds: Field, radius: F64) -> List<Whirl> {
   require radius > 0.0
+  claim every whirl in result {
+    every step in 0..steps_round(radius) { goes_with(whirl, winds, radius, step) }
+  }
 
   var found = List<Whirl>()
   for y in 1..winds.height {

@@ -60,3 +60,27 @@ test "a whirl isn't guessed at across a blank" {
   winds = samples.square(32, (east, north) => if east < 3.0 { vec2(north, -east) } else { none })
   expect find(winds, 5.0).is_empty()
 }
+
+test "a small patch of contrary wind, still air or blank anywhere on its circle spoils a whirl" {
+  turn_in_patch: F64? = each(-1.0, 0.0, none)
+  for degrees in 0..360 by 5 {
+    patch = vec2(F64(degrees).to_radians().cos(), F64(degrees).to_radians().sin()) * 10.0
+    winds = samples.square(24, (east, north) => {
+      turn = if (vec2(east, north) - patch).length() < 1.3 { try turn_in_patch } else { 1.0 }
+      vec2(north, -east) * turn
+    })
+
+    expect find(winds, 10.0).is_empty()
+  }
+}
+
+test "two whirls side by side are both found, each with its own spin" {
+  winds = samples.square(32, (east, north) => {
+    if east < 0.0 { vec2(north, -east - 8.0) } else { vec2(-north, east - 8.0) }
+  })
+
+  expect find(winds, 5.0) == [
+    Whirl { center: vec2(8.0, 16.0), spin: :clockwise },
+    Whirl { center: vec2(24.0, 16.0), spin: :counterclockwise },
+  ]
+}
