@@ -1,0 +1,72 @@
+"""A slow, plain model of the winds. A wind is where the air goes, as north + east * 1j in knots."""
+import csv
+from cmath import phase, rect
+from functools import cache
+from math import asin, asinh, atan, cos, degrees, radians, sin, sinh, sqrt, tan
+from typing import NamedTuple
+
+
+def northing(lat):
+    return asinh(tan(radians(lat)))
+
+
+class View(NamedTuple):
+    west: float
+    south: float
+    east: float
+    north: float
+
+    def place_at(self, point):
+        """The latitude and longitude, in degrees."""
+        top, bottom = northing(self.north), northing(self.south)
+        lat = degrees(atan(sinh(top + point[1] * (bottom - top))))
+        return lat, self.west + point[0] * (self.east - self.west)
+
+
+class Season:
+    def __init__(self, rows, name, view, reach_km):
+        self.name, self.view, self.reach_km = name, view, reach_km
+        self.readings = [
+            (radians(float(lat)), radians(float(lon)), -rect(float(knots), radians(float(bearing))))
+            for season_name, lat, lon, bearing, knots in csv.reader(rows)
+            if season_name == name
+        ]
+
+    @cache
+    def within_reach(self, point):
+        """Each nearby reading's distance, as a share of the reach, and its wind."""
+        lat, lon = map(radians, self.view.place_at(point))
+        found = []
+        for other_lat, other_lon, wind in self.readings:
+            across = cos(lat) * cos(other_lat) * sin((lon - other_lon) / 2) ** 2
+            share = 2 * 6371 * asin(sqrt(sin((lat - other_lat) / 2) ** 2 + across)) / self.reach_km
+            if share < 1:
+                found.append((share, wind))
+        return found
+
+    @cache
+    def wind(self, point):
+        """The wind at a point of the map, or None out of reach."""
+        total = weights = 0
+        for share, wind in self.within_reach(point):
+            weight = (1 - share**2) ** 2 / (share**2 + 0.03)
+            total += weight * wind
+            weights += weight
+        return total / weights if weights else None
+
+
+def turn(a, b):
+    """The angle between two winds, in degrees."""
+    return abs(degrees(phase(a / b)))
+
+
+def classes(a, b, calm_knots):
+    """The class, or both classes within rounding of the line between them."""
+    if a is None or b is None:
+        return {"Blank"}
+    speed = min(abs(a), abs(b))
+    return {
+        "Calm" if s < calm_knots else "Reversing" if t >= 120 else "Steady" if t <= 45 else "Turning"
+        for s in (speed - 0.01, speed + 0.01)
+        for t in (round(turn(a, b) - 0.1), round(turn(a, b) + 0.1))
+    }

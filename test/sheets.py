@@ -1,0 +1,50 @@
+"""Reads a saved map as a visitor would. A point goes from (0, 0) at the top left to (1, 1)."""
+import base64
+import re
+import struct
+import zlib
+from xml.etree import ElementTree
+
+
+def numbers(text):
+    return tuple(map(float, re.findall(r"-?[\d.]+", text)))
+
+
+class Sheet:
+    def __init__(self, path):
+        self.root = ElementTree.parse(path).getroot()
+        for element in self.root.iter():
+            element.tag = element.tag.split("{http://www.w3.org/2000/svg}")[1]
+        self.title = self.root.find("title").text
+        self.frame = self.root.find(".//svg")
+        self.extent = float(self.frame.get("width")), float(self.frame.get("height"))
+        png = base64.b64decode(self.frame.find("image").get("href").split(",")[1])
+        self.width, self.height = struct.unpack(">II", png[16:24])
+        self.rows = zlib.decompress(png[41:-16])
+        assert len(self.rows) == self.height * (1 + 3 * self.width)
+
+    def point(self, x, y):
+        return x / self.extent[0], y / self.extent[1]
+
+    def color(self, x, y):
+        at = y * (1 + 3 * self.width) + 1 + 3 * x
+        return tuple(self.rows[at:at + 3])
+
+    def pixels(self):
+        """Each pixel's point and its color."""
+        for y in range(self.height):
+            for x in range(self.width):
+                yield ((x + 0.5) / self.width, (y + 0.5) / self.height), self.color(x, y)
+
+    def swatches(self):
+        """The color beside each name in the key."""
+        entries = self.root[-1].findall("g[rect]")
+        return {entry.find("text").text: numbers(entry[0].get("fill")) for entry in entries}
+
+    def arrows(self, ink):
+        """The point at each arrow's middle, and its direction there as north + east * 1j."""
+        for path in self.frame.findall(f"path[@class='arrow {ink}']"):
+            shaft = path.get("d").split("M")[1].split("L")
+            middle = len(shaft) // 2
+            (x0, y0), (x, y), (x1, y1) = map(numbers, shaft[middle - 1:middle + 2])
+            yield self.point(x, y), complex(y0 - y1, x1 - x0)
