@@ -44,6 +44,10 @@ class Season:
                 found.append((share, wind))
         return found
 
+    def remoteness(self, point):
+        """The nearest reading's distance as a share of the reach, or 1 if it's out of reach."""
+        return min((share for share, _ in self.within_reach(point)), default=1)
+
     @cache
     def wind(self, point):
         """The wind at a point of the map, or None out of reach."""

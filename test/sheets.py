@@ -10,6 +10,18 @@ def numbers(text):
     return tuple(map(float, re.findall(r"-?[\d.]+", text)))
 
 
+def oklab(color):
+    """A color's lightness, which the strokes vary, and its tint as a + b * 1j, which they don't."""
+    r, g, b = (v / 3294.6 if v <= 10 else ((v / 255 + 0.055) / 1.055) ** 2.4 for v in color)
+    long = (0.41222 * r + 0.53633 * g + 0.05145 * b) ** (1 / 3)
+    medium = (0.21190 * r + 0.68070 * g + 0.10740 * b) ** (1 / 3)
+    short = (0.08830 * r + 0.28172 * g + 0.62998 * b) ** (1 / 3)
+    return 0.21045 * long + 0.79362 * medium - 0.00407 * short, complex(
+        1.97800 * long - 2.42859 * medium + 0.45059 * short,
+        0.02590 * long + 0.78277 * medium - 0.80868 * short,
+    )
+
+
 class Sheet:
     def __init__(self, path):
         self.root = ElementTree.parse(path).getroot()
@@ -40,6 +52,26 @@ class Sheet:
         """The color beside each name in the key."""
         entries = self.root[-1].findall("g[rect]")
         return {entry.find("text").text: numbers(entry[0].get("fill")) for entry in entries}
+
+    def meanings(self):
+        """The words below each name in the key."""
+        entries = self.root[-1].findall("g[rect]")
+        return dict([text.text for text in entry.findall("text")] for entry in entries)
+
+    def speed_scale(self):
+        """The knots and the color at each stop of the key's bar, going by the labels below it."""
+        key = self.root[-1]
+        labels = [
+            (numbers(tick.get("transform"))[0], float(tick.find("text").text))
+            for tick in key.findall("g/path[@class='rule']/..")
+        ]
+        knots_per_unit = labels[-1][1] / labels[-1][0]
+        assert all(abs(x * knots_per_unit - knots) < 0.05 for x, knots in labels)
+        top = float(key.find("rect").get("width")) * knots_per_unit
+        return [
+            (float(stop.get("offset")) * top, numbers(stop.get("stop-color")))
+            for stop in key.iter("stop")
+        ]
 
     def arrows(self, ink):
         """The point at each arrow's middle, and its direction there as north + east * 1j."""
