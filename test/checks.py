@@ -1,10 +1,11 @@
 """Runs the built program, and compares the maps that it saves with the model."""
 import os
-import subprocess
+from cmath import rect
 from collections import Counter, defaultdict
-from math import dist
+from math import dist, radians
 from pathlib import Path
 from statistics import mean, median
+from subprocess import check_output
 
 import model
 from sheets import Sheet, oklab
@@ -48,6 +49,55 @@ def check_speeds(sheet, season, top_knots):
         assert abs(error) < top_knots / len(scale), (sheet.title, speed, error)
 
 
+def has_strokes(season, point):
+    is_inside = all(0.01 < part < 0.99 for part in point)
+    return is_inside and season.remoteness(point) < FULL_PAINT and abs(season.wind(point)) > 1
+
+
+def slopes(sheet, twin, season, points):
+    """The brushwork's slopes, as along the wind + across it * 1j. Taking away the same map with
+    another seed cancels the changes of color that come from speed or class."""
+    return [
+        (sheet.slope(point) - twin.slope(point)) / season.wind(point) * abs(season.wind(point))
+        for point in points
+    ]
+
+
+def roughness(slopes, angle):
+    """How much the paint changes at this angle to the wind, in degrees."""
+    return sum((slope / rect(1, radians(angle))).real ** 2 for slope in slopes)
+
+
+def check_strokes(sheet, twin, season):
+    """In every part of the map there are streaks, and they lie within 7 degrees of the wind."""
+    tiles = defaultdict(list)
+    for point, _ in sheet.pixels():
+        if has_strokes(season, point):
+            tiles[int(point[0] * 10), int(point[1] * 10)].append(point)
+    painted = [points for points in tiles.values() if len(points) > 400]
+    assert len(painted) > 50
+    for points in painted:
+        tile = slopes(sheet, twin, season, points)
+        along, left, right, across = (roughness(tile, angle) for angle in (0, -14, 14, 90))
+        assert along < min(left, right, across / 2), (sheet.title, points[0])
+
+
+def check_weave(sheet, twin, first, second):
+    """Where the winds cross, both seasons' strokes show. Where they're in line, so are the strokes."""
+    crossed, in_line = [], []
+    for point, _ in sheet.pixels():
+        if has_strokes(first, point) and has_strokes(second, point):
+            turn = model.turn(first.wind(point), second.wind(point))
+            if 70 < turn < 110:
+                crossed.append(point)
+            elif not 10 < turn < 170:
+                in_line.append(point)
+    assert min(len(crossed), len(in_line)) > 500
+    crossed, in_line = slopes(sheet, twin, first, crossed), slopes(sheet, twin, first, in_line)
+    assert 1 / 2 < roughness(crossed, 0) / roughness(crossed, 90) < 2
+    assert roughness(in_line, 0) < roughness(in_line, 90) / 4
+
+
 def check_arrows(sheet, ink, season):
     arrows = list(sheet.arrows(ink))
     assert len(arrows) > 50
@@ -71,14 +121,23 @@ def check_classes(sheet, first, second, calm_knots, summary):
     assert summary == ", ".join(f"{seen[name] / classed:.1%} {name.lower()}" for name in names)
 
 
+def read_twins(file):
+    """The same map from two seeds, which may differ in nothing but the shades of its pixels."""
+    sheet, twin = Sheet(f"maps/{file}"), Sheet(f"twins/{file}")
+    lines = (Path(folder, file).read_text().splitlines() for folder in ("maps", "twins"))
+    assert [a.split()[0] for a, b in zip(*lines, strict=True) if a != b] == ["<image"]
+    return sheet, twin
+
+
 def check_run(rows, coast, view, options, reach_km, calm_knots, pair):
     """`reach_km`, `calm_knots` and `pair` are what the command line's `options` should come to."""
     Path("winds.csv").write_text("\n".join(["season,lat,lon,from,knots", *rows]))
-    printed = subprocess.check_output(
-        [os.environ["PROGRAM"], "winds.csv", "--coast", coast, "--out", "maps", "--size", "300",
-         "--view", ",".join(map(str, view)), *options],
-        text=True,
-    )
+    command = [
+        os.environ["PROGRAM"], "winds.csv", "--coast", coast, "--size", "300",
+        "--view", ",".join(map(str, view)), *options,
+    ]
+    printed = check_output([*command, "--out", "maps"], text=True)
+    assert check_output([*command, "--out", "twins", "--seed", "7"], text=True) == printed
     *season_lines, reversal_line = (line.split(": ") for line in printed.splitlines())
     names = dict.fromkeys(row.split(",")[0] for row in rows)
     seasons = {name: model.Season(rows, name, view, reach_km) for name in names}
@@ -86,17 +145,18 @@ def check_run(rows, coast, view, options, reach_km, calm_knots, pair):
     blank_meaning = f"no reading within {reach_km} km"
 
     for season, (file, summary) in zip(seasons.values(), season_lines, strict=True):
-        sheet = Sheet(f"maps/{file}")
+        sheet, twin = read_twins(file)
         assert sheet.title == season.name
         assert sheet.meanings()["Blank"] == blank_meaning
         check_blanks(sheet, season, summary)
         check_wash(sheet, season)
         check_speeds(sheet, season, top_knots)
+        check_strokes(sheet, twin, season)
         check_arrows(sheet, "pale", season)
 
     file, summary = reversal_line
     assert file == "reversal.svg"
-    sheet = Sheet(f"maps/{file}")
+    sheet, twin = read_twins(file)
     assert sheet.meanings() == {
         "Reversing": "turns by 120° or more",
         "Turning": "turns by 46° to 119°",
@@ -106,5 +166,13 @@ def check_run(rows, coast, view, options, reach_km, calm_knots, pair):
     }
     first, second = (seasons[name] for name in pair)
     check_classes(sheet, first, second, calm_knots, summary)
+    check_weave(sheet, twin, first, second)
     check_arrows(sheet, "pale", first)
     check_arrows(sheet, "dark", second)
+
+    # The work is split among the cores, and the maps mustn't depend on how many there are.
+    if hasattr(os, "sched_setaffinity"):
+        os.sched_setaffinity(0, {min(os.sched_getaffinity(0))})
+    assert check_output([*command, "--out", "again"], text=True) == printed
+    for path in Path("maps").iterdir():
+        assert path.read_bytes() == Path("again", path.name).read_bytes(), path

@@ -1,6 +1,6 @@
 #!/usr/bin/env python3
 """Checks maps that are unlike the example's: a tall view across the date line and far from the
-equator, with three seasons, whirls that turn both ways, and no option left at its default."""
+equator, with three seasons, whirls that turn both ways, and another reach and calm."""
 import json
 from cmath import phase
 from math import cos, degrees, sin
@@ -43,7 +43,7 @@ check_run(
     rows,
     Path("coast.json"),
     View(160, -53, 197, -15),
-    options="--reach 450 --calm 5.5 --seed 7 --compare Trades --compare Eddies".split(),
+    options="--reach 450 --calm 5.5 --compare Trades --compare Eddies".split(),
     reach_km=450,
     calm_knots=5.5,
     pair=("Trades", "Eddies"),

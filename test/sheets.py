@@ -48,6 +48,18 @@ class Sheet:
             for x in range(self.width):
                 yield ((x + 0.5) / self.width, (y + 0.5) / self.height), self.color(x, y)
 
+    def slope(self, point):
+        """Which way and how fast the paint brightens at a pixel, as north + east * 1j. These are
+        Scharr's weights, which favor no direction."""
+        x, y = int(point[0] * self.width), int(point[1] * self.height)
+        return sum(
+            weight * complex(
+                sum(self.color(x + aside, y - 1)) - sum(self.color(x + aside, y + 1)),
+                sum(self.color(x + 1, y + aside)) - sum(self.color(x - 1, y + aside)),
+            )
+            for aside, weight in ((-1, 3), (0, 10), (1, 3))
+        )
+
     def swatches(self):
         """The color beside each name in the key."""
         entries = self.root[-1].findall("g[rect]")
