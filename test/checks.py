@@ -103,6 +103,18 @@ def check_arrows(sheet, ink, season):
     assert len(arrows) > 50
     for point, direction in arrows:
         assert model.turn(direction, season.wind(point)) < 10, (sheet.title, ink, point)
+    assert all(model.turn(head, shaft) < 5 for head, shaft in sheet.arrowheads(ink))
+    assert (mean(sheet.ink(ink)) > 128) == (ink == "pale")
+
+
+def check_whirls(sheet, season, summary, count):
+    marks = list(sheet.whirls())
+    assert len(marks) == count and f", {count} whirl" in summary, sheet.title
+    for heads in marks:
+        assert len(heads) == 2
+        for point, direction in heads:
+            # A mark is a circle, and the wind may spiral across it.
+            assert model.turn(direction, season.wind(point)) < 60, (sheet.title, point)
 
 
 def check_classes(sheet, first, second, calm_knots, summary):
@@ -129,8 +141,9 @@ def read_twins(file):
     return sheet, twin
 
 
-def check_run(rows, coast, view, options, reach_km, calm_knots, pair):
-    """`reach_km`, `calm_knots` and `pair` are what the command line's `options` should come to."""
+def check_run(rows, coast, view, options, reach_km, calm_knots, pair, whirls):
+    """`reach_km`, `calm_knots` and `pair` are what the command line's `options` should come to.
+    `whirls` has the number of them in each season that has any."""
     Path("winds.csv").write_text("\n".join(["season,lat,lon,from,knots", *rows]))
     command = [
         os.environ["PROGRAM"], "winds.csv", "--coast", coast, "--size", "300",
@@ -153,6 +166,7 @@ def check_run(rows, coast, view, options, reach_km, calm_knots, pair):
         check_speeds(sheet, season, top_knots)
         check_strokes(sheet, twin, season)
         check_arrows(sheet, "pale", season)
+        check_whirls(sheet, season, summary, whirls.get(season.name, 0))
 
     file, summary = reversal_line
     assert file == "reversal.svg"
@@ -167,6 +181,7 @@ def check_run(rows, coast, view, options, reach_km, calm_knots, pair):
     first, second = (seasons[name] for name in pair)
     check_classes(sheet, first, second, calm_knots, summary)
     check_weave(sheet, twin, first, second)
+    assert sheet.subtitle == f"{first.name} (pale arrows) and {second.name} (dark arrows)"
     check_arrows(sheet, "pale", first)
     check_arrows(sheet, "dark", second)
 

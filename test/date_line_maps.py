@@ -47,4 +47,5 @@ check_run(
     reach_km=450,
     calm_knots=5.5,
     pair=("Trades", "Eddies"),
+    whirls={"Eddies": 4},
 )

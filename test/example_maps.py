@@ -18,4 +18,5 @@ check_run(
     reach_km=600,
     calm_knots=3,
     pair=("North-east monsoon", "South-west monsoon"),
+    whirls={"North-east monsoon": 1},
 )

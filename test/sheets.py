@@ -3,11 +3,29 @@ import base64
 import re
 import struct
 import zlib
+from itertools import accumulate
 from xml.etree import ElementTree
 
 
 def numbers(text):
     return tuple(map(float, re.findall(r"-?[\d.]+", text)))
+
+
+def outlines(path):
+    """The corners of each part of a path of straight lines."""
+    return [list(map(numbers, part.split("L"))) for part in path.get("d").split("M")[1:]]
+
+
+def arc_head(part):
+    """The three corners of the head on an arc round the origin, each as x + y * 1j."""
+    start, arc, *moves = map(numbers, re.fullmatch("(.*)A(.*)m(.*)l(.*)l(.*)", part).groups())
+    start, end = complex(*start), complex(*arc[5:])
+    radius, is_clockwise = arc[0], arc[4] == 1
+    assert abs(abs(start) - radius) < 0.1 and abs(abs(end) - radius) < 0.1
+    assert ((end / start).imag > 0) == is_clockwise
+    _, barb, tip, other_barb = accumulate((complex(*move) for move in moves), initial=end)
+    assert abs(tip - end) < 0.1
+    return barb, tip, other_barb
 
 
 def oklab(color):
@@ -28,6 +46,7 @@ class Sheet:
         for element in self.root.iter():
             element.tag = element.tag.split("{http://www.w3.org/2000/svg}")[1]
         self.title = self.root.find("title").text
+        self.subtitle = self.root.find("g/text[@class='subtitle']").text
         self.frame = self.root.find(".//svg")
         self.extent = float(self.frame.get("width")), float(self.frame.get("height"))
         png = base64.b64decode(self.frame.find("image").get("href").split(",")[1])
@@ -85,6 +104,19 @@ class Sheet:
             for stop in key.iter("stop")
         ]
 
+    def ink(self, name):
+        """The color that the style sheet gives to lines of this class."""
+        code = re.search(rf"\.{name} {{ stroke: #(\w+)", self.root.find("style").text)[1]
+        return tuple(bytes.fromhex(code))
+
+    def pointer(self, start, end):
+        """The point halfway along a line, and the line's direction as north + east * 1j."""
+        (x0, y0), (x1, y1) = start, end
+        return self.point((x0 + x1) / 2, (y0 + y1) / 2), complex(y0 - y1, x1 - x0)
+
+    def head(self, barb, tip, other_barb):
+        return self.pointer([(a + b) / 2 for a, b in zip(barb, other_barb)], tip)
+
     def arrows(self, ink):
         """The point at each arrow's middle, and its direction there as north + east * 1j."""
         for path in self.frame.findall(f"path[@class='arrow {ink}']"):
@@ -92,3 +124,19 @@ class Sheet:
             middle = len(shaft) // 2
             (x0, y0), (x, y), (x1, y1) = map(numbers, shaft[middle - 1:middle + 2])
             yield self.point(x, y), complex(y0 - y1, x1 - x0)
+
+    def arrowheads(self, ink):
+        """The direction of each arrow's head, and that of the end of its shaft."""
+        for path in self.frame.findall(f"path[@class='arrow {ink}']"):
+            shaft, head = outlines(path)
+            yield self.head(*head)[1], self.pointer(*shaft[-2:])[1]
+
+    def whirls(self):
+        """For each whirl's mark, the point and the direction of each of its arrowheads."""
+        for mark in self.frame.findall("g/path[@class='whirl']/.."):
+            x, y = numbers(mark.get("transform"))
+            x_scale, y_scale = numbers(mark[0].get("transform"))
+            yield [
+                self.head(*((x + at.real * x_scale, y + at.imag * y_scale) for at in arc_head(part)))
+                for part in mark[0].get("d").split("M")[1:]
+            ]
