@@ -1,7 +1,9 @@
 """Runs the built program, and compares the maps that it saves with the model."""
+import json
 import os
 from cmath import rect
 from collections import Counter, defaultdict
+from itertools import chain
 from math import dist, radians
 from pathlib import Path
 from statistics import mean, median
@@ -133,6 +135,45 @@ def check_classes(sheet, first, second, calm_knots, summary):
     assert summary == ", ".join(f"{seen[name] / classed:.1%} {name.lower()}" for name in names)
 
 
+def read_degrees(label, positive, negative):
+    size, side = label.split("°")
+    assert float(size) <= 180 and (side == "") == (size in ("0", "180")), label
+    return float(size) * {positive: 1, "": 1, negative: -1}[side]
+
+
+def check_border(sheet, view):
+    assert abs(sheet.extent[0] / sheet.extent[1] - view.width_over_height()) < 1e-4
+    latitudes, longitudes = sheet.graduations("end"), sheet.graduations("middle")
+    assert min(len(latitudes), len(longitudes)) >= 4
+    for point, label in latitudes:
+        assert view.is_at(point, read_degrees(label, "N", "S"), view.west), (sheet.title, label)
+    for point, label in longitudes:
+        assert view.is_at(point, view.south, read_degrees(label, "E", "W")), (sheet.title, label)
+
+
+def check_coasts(sheet, view, coast):
+    """Every feature of the file has to be in view."""
+    outlines, harbors = {"land": [], "shore": []}, {}
+    for feature in json.loads(coast.read_text())["features"]:
+        kind, coordinates = feature["geometry"]["type"], feature["geometry"]["coordinates"]
+        if kind == "Point":
+            harbors[feature["properties"]["name"]] = coordinates
+        elif kind == "LineString":
+            outlines["shore"].append(coordinates)
+        else:
+            outlines["land"] += coordinates
+
+    assert sheet.frame[0].tag == "image", "the paint would hide what's drawn before it"
+    for kind, given in outlines.items():
+        drawn = sheet.coasts(kind)
+        assert list(map(len, drawn)) == list(map(len, given)), (sheet.title, kind)
+        for point, (lon, lat) in zip(chain(*drawn), chain(*given)):
+            assert view.is_at(point, lat, lon), (sheet.title, lat, lon)
+    assert sheet.harbors().keys() == harbors.keys(), sheet.title
+    for name, (lon, lat) in harbors.items():
+        assert view.is_at(sheet.harbors()[name], lat, lon), (sheet.title, name)
+
+
 def read_twins(file):
     """The same map from two seeds, which may differ in nothing but the shades of its pixels."""
     sheet, twin = Sheet(f"maps/{file}"), Sheet(f"twins/{file}")
@@ -167,6 +208,8 @@ def check_run(rows, coast, view, options, reach_km, calm_knots, pair, whirls):
         check_strokes(sheet, twin, season)
         check_arrows(sheet, "pale", season)
         check_whirls(sheet, season, summary, whirls.get(season.name, 0))
+        check_border(sheet, view)
+        check_coasts(sheet, view, coast)
 
     file, summary = reversal_line
     assert file == "reversal.svg"
@@ -184,6 +227,8 @@ def check_run(rows, coast, view, options, reach_km, calm_knots, pair, whirls):
     assert sheet.subtitle == f"{first.name} (pale arrows) and {second.name} (dark arrows)"
     check_arrows(sheet, "pale", first)
     check_arrows(sheet, "dark", second)
+    check_border(sheet, view)
+    check_coasts(sheet, view, coast)
 
     # The work is split among the cores, and the maps mustn't depend on how many there are.
     if hasattr(os, "sched_setaffinity"):

@@ -2,7 +2,7 @@
 import csv
 from cmath import phase, rect
 from functools import cache
-from math import asin, asinh, atan, cos, degrees, radians, sin, sinh, sqrt, tan
+from math import asin, asinh, atan, cos, degrees, radians, remainder, sin, sinh, sqrt, tan
 from typing import NamedTuple
 
 
@@ -15,6 +15,14 @@ class View(NamedTuple):
     south: float
     east: float
     north: float
+
+    def width_over_height(self):
+        return radians(self.east - self.west) / (northing(self.north) - northing(self.south))
+
+    def is_at(self, point, lat, lon):
+        """Whether a point is drawn at a place, as nearly as a saved map's numbers can say."""
+        shown_lat, shown_lon = self.place_at(point)
+        return abs(shown_lat - lat) < 0.01 and abs(remainder(shown_lon - lon, 360)) < 0.01
 
     def place_at(self, point):
         """The latitude and longitude, in degrees."""

@@ -140,3 +140,24 @@ class Sheet:
                 self.head(*((x + at.real * x_scale, y + at.imag * y_scale) for at in arc_head(part)))
                 for part in mark[0].get("d").split("M")[1:]
             ]
+
+    def coasts(self, kind):
+        """The points of each ring of land, or of each shore."""
+        return [
+            [self.point(*corner) for corner in outline]
+            for path in self.frame.findall(f".//path[@class='{kind}']")
+            for outline in outlines(path)
+        ]
+
+    def harbors(self):
+        return {
+            harbor.find("text").text: self.point(*numbers(harbor.get("transform")))
+            for harbor in self.frame.findall("g[@class='harbor']")
+        }
+
+    def graduations(self, anchor):
+        """The point and the label of each tick on the border whose text has this anchor."""
+        return [
+            (self.point(*numbers(tick.get("transform"))), tick.find("text").text)
+            for tick in self.root.findall(f"g[svg]/g/text[@text-anchor='{anchor}']/..")
+        ]
