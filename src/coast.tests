@@ -25,6 +25,11 @@ test "a point is a harbor, with its feature's name" {
   expect parse(text) == [:harbor("Lamu", Place { lat: -2.3, lon: 40.9 })]
 }
 
+test "each of several points is a harbor, even with no name" {
+  text = `{"type":"Feature","properties":null,"geometry":` + geometry("MultiPoint", ring) + "}"
+  expect parse(text) == corners.map(place => Feature.harbor("", place))
+}
+
 test "a mistake is refused, with where it is" {
   expect parse(geometry("LineString", "[[40,0],[50,95]]")) fails json.Error {
     path: "coordinates[1]",
@@ -32,6 +37,7 @@ test "a mistake is refused, with where it is" {
   }
 
   expect parse(geometry("Polygon", "[[[40,0]]]")) fails json.Error { path: "coordinates[0]", .. }
+  expect parse(geometry("Point", "[361,0]")) fails json.Error { path: "coordinates", .. }
   expect parse(geometry("Circle", "[]")) fails json.Error { path: "type", .. }
 }
 

@@ -135,14 +135,43 @@ test "a coast is drawn on the maps, and a bad one is refused" with scenarios {
   })
 }
 
+const clockwise = "Winter,2,60,270,9\nWinter,0,62,0,9\nWinter,-2,60,90,9\nWinter,0,58,180,9\n"
+
+const counterclockwise =
+  "Summer,2,60,90,9\nSummer,0,62,180,9\nSummer,-2,60,270,9\nSummer,0,58,0,9\n"
+
 test "a cyclone is marked at its eye, turning its own way" with scenarios {
-  clockwise = "Winter,2,60,270,9\nWinter,0,62,0,9\nWinter,-2,60,90,9\nWinter,0,58,180,9\n"
-  counterclockwise = "Summer,2,60,90,9\nSummer,0,62,180,9\nSummer,-2,60,270,9\nSummer,0,58,0,9\n"
   with_readings(header + clockwise + counterclockwise, () => {
     expect draw().stdout.count(", 1 whirl\n") == 2
     at_the_eye = "translate(599.3 600)'><path class='whirl' transform="
     expect saved("1-winter.svg").contains("{at_the_eye}'scale(1 1)'")
     expect saved("2-summer.svg").contains("{at_the_eye}'scale(-1 1)'")
+  })
+}
+
+test "a whirl is marked only if its whole mark fits on the map" with scenarios {
+  // The mark's radius is a sixth of a degree here, which is five pixels.
+  (south, count) = each((-0.2, "1 whirl"), (-0.1, "0 whirls"))
+  with_readings(header + clockwise + counterclockwise, () => {
+    summary = run_command("winds.csv -o maps --size 300 --view 55,{south},65,0.2").stdout
+    expect summary.count(", {count}\n") == 2
+  })
+}
+
+test "the reversal map has no arrows in a calm" with scenarios {
+  with_readings(two_seasons, () => {
+    expect draw("--calm 15").stdout.contains("100.0% reversing")
+    expect saved("reversal.svg").contains("class='arrow")
+    expect draw("--calm 15.01").stdout.contains("100.0% calm")
+    expect not saved("reversal.svg").contains("class='arrow")
+  })
+}
+
+test "the view fits every season's readings, with a margin of half the reach" with scenarios {
+  with_readings(header + "Winter,0,40,45,15\nSummer,0,58,225,25\n", () => {
+    // That's a margin of one degree, so the view is 20 degrees by 2.
+    expect draw("--reach 222.39").exit_code == 0
+    expect saved("1-winter.svg").contains(`<svg width="1200" height="120.01">`)
   })
 }
 

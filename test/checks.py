@@ -106,7 +106,7 @@ def check_arrows(sheet, ink, season):
     for point, direction in arrows:
         assert model.turn(direction, season.wind(point)) < 10, (sheet.title, ink, point)
     assert all(model.turn(head, shaft) < 5 for head, shaft in sheet.arrowheads(ink))
-    assert (mean(sheet.ink(ink)) > 128) == (ink == "pale")
+    assert (mean(bytes.fromhex(sheet.style(ink)["stroke"][1:])) > 128) == (ink == "pale")
 
 
 def check_whirls(sheet, season, summary, count):
@@ -164,6 +164,8 @@ def check_coasts(sheet, view, coast):
             outlines["land"] += coordinates
 
     assert sheet.frame[0].tag == "image", "the paint would hide what's drawn before it"
+    assert float(sheet.style("veil")["opacity"]) < 0.95, "the strokes show through the land"
+    assert sheet.style("land")["fill-rule"] == "evenodd", "a lake is a hole, whichever way it runs"
     for kind, given in outlines.items():
         drawn = sheet.coasts(kind)
         assert list(map(len, drawn)) == list(map(len, given)), (sheet.title, kind)

@@ -49,7 +49,9 @@ class Sheet:
         self.subtitle = self.root.find("g/text[@class='subtitle']").text
         self.frame = self.root.find(".//svg")
         self.extent = float(self.frame.get("width")), float(self.frame.get("height"))
-        png = base64.b64decode(self.frame.find("image").get("href").split(",")[1])
+        image = dict(self.frame.find("image").attrib)
+        png = base64.b64decode(image.pop("href").split(",")[1])
+        assert image == {"width": "100%", "height": "100%", "preserveAspectRatio": "none"}
         self.width, self.height = struct.unpack(">II", png[16:24])
         self.rows = zlib.decompress(png[41:-16])
         assert len(self.rows) == self.height * (1 + 3 * self.width)
@@ -104,10 +106,10 @@ class Sheet:
             for stop in key.iter("stop")
         ]
 
-    def ink(self, name):
-        """The color that the style sheet gives to lines of this class."""
-        code = re.search(rf"\.{name} {{ stroke: #(\w+)", self.root.find("style").text)[1]
-        return tuple(bytes.fromhex(code))
+    def style(self, name):
+        """The properties that the style sheet gives to a class."""
+        rule = re.search(rf"\.{name} {{ (.*) }}", self.root.find("style").text)[1]
+        return dict(part.split(": ") for part in rule.split("; "))
 
     def pointer(self, start, end):
         """The point halfway along a line, and the line's direction as north + east * 1j."""
