@@ -82,9 +82,14 @@ pub fn Survey.estimate(self, point: Vec3<F64>) -> Estimate? {
 
   var total: i128 = 0, east: i128 = 0, north: i128 = 0
   for at, station in @stations {
+    // Weights can't cancel each other out.
     invariant total >= 0
+
+    // So the total is zero only where the place is blank.
     invariant (total == 0) == every s in @stations[..at] { not is_within(s, @reach, point) }
     invariant total == @stations[..at].sum(s => weight(s, @reach, point))
+
+    // This is the weighted sum that the mean divides by the total.
     invariant east == @stations[..at].sum(s => weight(s, @reach, point) * s.wind.east)
 
     // The prover can find this one alone, but it shows that both components are summed alike.

@@ -21,7 +21,7 @@ def check_blanks(sheet, season, summary):
     for point, color in sheet.pixels():
         assert (color == blank) == (season.wind(point) is None), (sheet.title, point)
     covered = mean(color != blank for _, color in sheet.pixels())
-    assert summary.startswith(f"{len(season.readings)} readings, wind on {covered:.1%} of the map, ")
+    assert summary.startswith(f"{len(season.readings)} readings, wind on {covered:.1%} of the map")
 
 
 def check_wash(sheet, season):
@@ -85,7 +85,7 @@ def check_strokes(sheet, twin, season):
 
 
 def check_weave(sheet, twin, first, second):
-    """Where the winds cross, both seasons' strokes show. Where they're in line, so are the strokes."""
+    """Where the winds cross, both seasons' strokes show. Where they line up, the strokes do."""
     crossed, in_line = [], []
     for point, _ in sheet.pixels():
         if has_strokes(first, point) and has_strokes(second, point):

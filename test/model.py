@@ -78,7 +78,8 @@ def classes(a, b, calm_knots):
         return {"Blank"}
     speed = min(abs(a), abs(b))
     return {
-        "Calm" if s < calm_knots else "Reversing" if t >= 120 else "Steady" if t <= 45 else "Turning"
+        "Calm" if s < calm_knots
+        else "Reversing" if t >= 120 else "Steady" if t <= 45 else "Turning"
         for s in (speed - 0.01, speed + 0.01)
         for t in (round(turn(a, b) - 0.1), round(turn(a, b) + 0.1))
     }

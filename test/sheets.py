@@ -139,8 +139,8 @@ class Sheet:
             x, y = numbers(mark.get("transform"))
             x_scale, y_scale = numbers(mark[0].get("transform"))
             yield [
-                self.head(*((x + at.real * x_scale, y + at.imag * y_scale) for at in arc_head(part)))
-                for part in mark[0].get("d").split("M")[1:]
+                self.head(*((x + at.real * x_scale, y + at.imag * y_scale) for at in corners))
+                for corners in map(arc_head, mark[0].get("d").split("M")[1:])
             ]
 
     def coasts(self, kind):
