@@ -6,6 +6,9 @@
 - Where do the classes divide? The spec gives no numbers. Here a turn of 120° or more is reversing,
   which is the usual test of a monsoon, 45° or less is steady, and under 3 knots is calm.
 - How far from a reading is too far? Here it's 600 km, unless the curator says otherwise.
+- Does anyone need `--calm` under 0.2 knots? Winds are kept to a thousandth of a knot, so the turn
+  between two slower than that can be over half a degree out: readings of 0.02 knots from 20° and
+  140° come out turning, though they're 120° apart. Here such a limit is still allowed.
 
 ## What must always hold
 1. Winds are blended as vectors: readings on either side of north never average to south.
@@ -26,7 +29,12 @@
 - On a season's map, the paint thins to a wash in about the last tenth of the reach.
 - All seasons share one scale of speeds, which ends at the next 5 knots above the fastest reading.
 - A whirl is judged on the circle that marks it, so one that's smaller than the mark, or is cut by a
-  blank or the map's edge, isn't marked. Nor is wind that spirals nearly straight in or out.
+  blank or the map's edge, isn't marked. Nor is wind that spirals nearly straight in or out,
+  or that turns by a right angle or more from one pixel of the circle to the next. Under
+  `--size 120` the circle is wider than the mark, since its radius is at least two pixels.
+- The reversal map puts no pair of arrows on a calm or a blank.
+- Without `--view`, the maps show every season's readings, with a margin of half the reach, counted
+  in degrees as at the equator.
 - A reading of over 250 knots is refused, as a mistake or a marker for missing data.
 - Maps are in Mercator's projection, and end at 85° north and south. To cross the date line, write
   the view's or the readings' longitudes on past 180.
