@@ -23,13 +23,16 @@ test "the scale ends at the next 5 knots above any season's fastest reading, wha
   }
 }
 
-// From the tail to the tip of a map's first arrow.
-fn first_arrow(svg: Str) -> Vec2<F64>? {
-  shaft = (try svg.cut_text("class='arrow pale' d='M").1).cut('M').0
-  numbers = shaft.replace("L", " ").words().filter_map(word => word.to_float())
-  [tail_x, tail_y, ..] = numbers else return none
-  [tip_x, tip_y] = numbers.last_items(2) else return none
-  vectors.vec2(tip_x - tail_x, tip_y - tail_y)
+// The shafts of a map's arrows in one ink, each from its tail to its tip.
+fn shafts(plate: Plate, ink: marks.Ink) -> List<arrows.Arrow> {
+  plate.svg.lines().filter_map(line => {
+    if not line.starts_with("<path") { return none }  // This leaves out the key's arrow.
+    shaft = (try line.cut_text("class='arrow {ink.name}' d='M").1).cut('M').0
+    shaft.split('L').map(point => {
+      [some(x), some(y)] = point.words().map(word => word.to_float()) else panic("not a point")
+      vectors.vec2(x, y)
+    })
+  })
 }
 
 test "an arrow keeps the wind's bearing on a coarse map, whose pixels aren't square" {
@@ -38,9 +41,60 @@ test "an arrow keeps the wind's bearing on a coarse map, whose pixels aren't squ
   from = 15 * each(0..24)
   season = season_of(from, 10.0)
   maps = Atlas(Plan { area, coast: [], resolution: 16, reach: 600.0, calm: 3.0, seed: 1 }, [season])
-  arrow = first_arrow(maps.season_map(maps.study(season)).svg) else panic("there's no arrow")
+  shaft = shafts(maps.season_map(maps.study(season)), :pale)[0]
+  arrow = shaft[shaft.size - 1] - shaft[0]
   downwind = vectors.vec2(-F64(from).to_radians().sin(), F64(from).to_radians().cos())
   expect (arrow / arrow.length() - downwind).length() < 0.01
+}
+
+fn reading_at(lat: F64, lon: F64, from: F64, knots: F64) -> Reading {
+  Reading { place: globe.Place { lat, lon }, wind: wind.Wind.blowing_from(from, knots) }
+}
+
+// The reversal map's arrows have to come in pairs, and lie where there are two winds to compare.
+// Returns the number of pairs.
+fn check_pairs(winter: List<Reading>, summer: List<Reading>) -> Size {
+  area = View { west: 0.0, south: 0.0, east: 12.0, north: 6.0 }
+  seasons = [
+    Season { name: "Winter", readings: winter },
+    Season { name: "Summer", readings: summer },
+  ]
+  maps = Atlas(Plan { area, coast: [], resolution: 16, reach: 600.0, calm: 3.0, seed: 1 }, seasons)
+  (first, second) = (maps.study(seasons[0]), maps.study(seasons[1]))
+  changes = change.compare(first.winds, second.winds, wind.to_units(3.0))
+  pixel = marks.pixel_size(changes, area)
+  plate = maps.reversal_map(first, second)
+  (pale, dark) = (shafts(plate, :pale), shafts(plate, :dark))
+
+  // A saved point is rounded to a tenth of a unit, which can take it over a pixel's edge.
+  roundings = [(-0.05, -0.05), (-0.05, 0.05), (0.05, -0.05), (0.05, 0.05)]
+  for shaft in pale + dark {
+    for point in shaft {
+      beneath = roundings.filter_map(((x, y)) => {
+        changes.cells[try changes.index_under((point + vectors.vec2(x, y)) / pixel)]
+      })
+
+      expect beneath.any(class => class != :calm)
+    }
+  }
+
+  expect pale.size == dark.size
+  for at, shaft in pale {
+    expect (shaft[shaft.size / 2] - dark[at][shaft.size / 2]).length() < 20.0
+  }
+
+  pale.size
+}
+
+test "no arrow strays into the blank where only one season has a wind" {
+  winter = [reading_at(3.0, 2.0, 45.0, 15.0), reading_at(3.0, 9.0, 45.0, 15.0)]
+  expect check_pairs(winter, [reading_at(3.0, 2.0, 225.0, 25.0)]) > 40
+}
+
+test "no arrow strays into a calm" {
+  winter = [reading_at(3.0, 2.0, 45.0, 15.0), reading_at(3.0, 9.0, 45.0, 15.0)]
+  summer = [reading_at(1.0, 3.0, 225.0, 9.0), reading_at(5.0, 8.0, 225.0, 1.0)]
+  expect check_pairs(winter, summer) > 30
 }
 
 test "any readings can be drawn" (first: Reading, rest: List<Reading>, reach: ReachKm, seed: Int) {
