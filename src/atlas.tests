@@ -97,6 +97,20 @@ test "no arrow strays into a calm" {
   expect check_pairs(winter, summer) > 30
 }
 
+// A reading in or near the view that `check_pairs` draws, at a speed that may be calm.
+data Scattered { north: u8, east: u8, from: wind.Bearing, sixteenths: u8 }
+
+fn Scattered.reading(self) -> Reading {
+  reading_at(F64(@north % 7), F64(@east % 13), @from, F64(@sixteenths) / 16.0)
+}
+
+test "the reversal map's arrows are in pairs, on pixels that have two winds to compare" (
+  winter: [Scattered; 3],
+  summer: [Scattered; 2],
+) {
+  _ = check_pairs(winter.map(spot => spot.reading()), summer.map(spot => spot.reading()))
+}
+
 test "any readings can be drawn" (first: Reading, rest: List<Reading>, reach: ReachKm, seed: Int) {
   season = Season { name: "Winter", readings: [first] + rest }
   area = view.around(season.readings.map(reading => reading.place), reach / 2.0) else return
