@@ -32,7 +32,8 @@
   blank or the map's edge, isn't marked. Nor is wind that spirals nearly straight in or out,
   or that turns by a right angle or more from one pixel of the circle to the next. Under
   `--size 120` the circle is wider than the mark, since its radius is at least two pixels.
-- The reversal map puts no pair of arrows on a calm or a blank.
+- The reversal map's arrows come in pairs, and a pair is left out if either shaft would run onto a
+  calm or a blank. A shaft is checked at 13 points, so it can cross a hairline between two of them.
 - Without `--view`, the maps show every season's readings, with a margin of half the reach, counted
   in degrees as at the equator.
 - A reading of over 250 knots is refused, as a mistake or a marker for missing data.

@@ -141,22 +141,28 @@ pub fn Atlas.season_map(self, study: Study) -> Plate uses nothing {
   Plate { svg: sheet.svg(), summary: "{source}, wind on {covered} of the map, {whirl_count}" }
 }
 
-// Each season's arrow, side by side, wherever there are two directions to compare.
+// A calm or a blank doesn't have two directions to compare. `point` is in pixels.
+fn has_directions(changes: Grid<Change?>, point: Vec2<F64>) -> Bool {
+  index = changes.index_under(point) else return false
+  changes.cells[index] is some(class) and class != :calm
+}
+
+// Each season's arrow, side by side, wherever both fit clear of calms and blanks.
 fn Atlas.paired_arrows(self, first: Study, second: Study, changes: Grid<Change?>) -> List<Html> {
   pixel = marks.pixel_size(changes, @plan.area)
-  var first_sites = List<Vec2<F64>>(), second_sites = List<Vec2<F64>>()
+  var drawn = List<Html>()
   for site in @arrow_sites() {
     index = changes.index_under(site / pixel) else continue
-    if changes.cells[index] is none | some(:calm) { continue }
-
-    heading = first.winds.cells[index]?.wind.on_map().normalize() else panic("it isn't calm here")
+    heading = first.winds.cells[index]?.wind.on_map().normalize() else continue
     aside = heading.perpendicular() * 8.0
-    first_sites.push(site + aside)
-    second_sites.push(site - aside)
+    pale = marks.arrow_through(site + aside, first.flow, @plan.area) else continue
+    dark = marks.arrow_through(site - aside, second.flow, @plan.area) else continue
+    if (pale + [site] + dark).all(point => has_directions(changes, point / pixel)) {
+      drawn += [marks.arrow(dark, :dark), marks.arrow(pale, :pale)]
+    }
   }
 
-  marks.arrows_at(second_sites, second.flow, @plan.area, :dark)
-    + marks.arrows_at(first_sites, first.flow, @plan.area, :pale)
+  drawn
 }
 
 fn shares(changes: Grid<Change?>) -> Text {

@@ -114,10 +114,13 @@ pub fn arrow(points: Arrow, ink: Ink) -> Html {
   "{shadow}<path class='arrow {ink.name}' d='{path}'/>\n"
 }
 
-pub fn arrows_at(sites: [Vec2<F64>], flow: Flow, area: View, ink: Ink) -> List<Html> {
+// The arrow whose middle is at `site`, if there's room for one.
+pub fn arrow_through(site: Vec2<F64>, flow: Flow, area: View) -> Arrow? {
   pixel = pixel_size(flow.headings, area)
-  sites.filter_map(site => {
-    points = try arrows.through(flow, site / pixel, arrow_length / pixel.x)
-    arrow(points.map(point => point * pixel), ink)
-  })
+  points = try arrows.through(flow, site / pixel, arrow_length / pixel.x)
+  points.map(point => point * pixel)
+}
+
+pub fn arrows_at(sites: [Vec2<F64>], flow: Flow, area: View, ink: Ink) -> List<Html> {
+  sites.filter_map(site => arrow(try arrow_through(site, flow, area), ink))
 }
