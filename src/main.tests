@@ -167,6 +167,14 @@ test "the reversal map has no arrows in a calm" with scenarios {
   })
 }
 
+test "the reversal map's key doesn't deny a reading that one season has" with scenarios {
+  with_readings(two_seasons + "Winter,10,70,45,15\n", () => {
+    expect draw().exit_code == 0
+    expect saved("2-summer.svg").contains(">no reading within 600 km<")
+    expect saved("reversal.svg").contains(">a season has no reading within 600 km<")
+  })
+}
+
 test "the view fits every season's readings, with a margin of half the reach" with scenarios {
   with_readings(header + "Winter,0,40,45,15\nSummer,0,58,225,25\n", () => {
     // That's a margin of one degree, so the view is 20 degrees by 2.
