@@ -24,6 +24,15 @@ def check_blanks(sheet, season, summary):
     assert summary.startswith(f"{len(season.readings)} readings, wind on {covered:.1%} of the map")
 
 
+def check_blank_meaning(sheet, seasons):
+    """What the key says of a blank is true of every blank pixel, and of no other."""
+    blank, meaning = sheet.swatches()["Blank"], sheet.meanings()["Blank"]
+    of_seasons = {"no reading": all, "a season has no reading": any}[meaning.split(" within ")[0]]
+    for point, color in sheet.pixels():
+        is_true = of_seasons(season.wind(point) is None for season in seasons)
+        assert (color == blank) == is_true, (sheet.title, meaning, point)
+
+
 def check_wash(sheet, season):
     blank, full, wash = sheet.swatches()["Blank"], [], []
     for point, color in sheet.pixels():
@@ -205,6 +214,7 @@ def check_run(rows, coast, view, options, reach_km, calm_knots, pair, whirls):
         assert sheet.title == season.name
         assert sheet.meanings()["Blank"] == blank_meaning
         check_blanks(sheet, season, summary)
+        check_blank_meaning(sheet, [season])
         check_wash(sheet, season)
         check_speeds(sheet, season, top_knots)
         check_strokes(sheet, twin, season)
@@ -225,6 +235,7 @@ def check_run(rows, coast, view, options, reach_km, calm_knots, pair, whirls):
     }
     first, second = (seasons[name] for name in pair)
     check_classes(sheet, first, second, calm_knots, summary)
+    check_blank_meaning(sheet, [first, second])
     check_weave(sheet, twin, first, second)
     assert sheet.subtitle == f"{first.name} (pale arrows) and {second.name} (dark arrows)"
     check_arrows(sheet, "pale", first)
