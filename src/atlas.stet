@@ -199,7 +199,7 @@ pub fn Atlas.reversal_map(self, first: Study, second: Study) -> Plate uses nothi
     area: @plan.area,
     picture: paint.classes(changes, weave),
     marks: @paired_arrows(first, second, changes) + [marks.coasts(@plan.coast, @plan.area)],
-    key: key.classes(@plan.calm) + [key.blank(@plan.reach)],
+    key: key.classes(@plan.calm, @plan.reach),
   }
 
   Plate { svg: sheet.svg(), summary: shares(changes) }

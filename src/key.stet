@@ -53,9 +53,9 @@ pub fn speed_scale(top_knots: Int) -> Html {
     """
 }
 
-// These take all of the key but the far right.
-pub fn classes(calm_knots: F64) -> List<Html> {
-  Change.all.map(class => {
+// The whole of the reversal map's key.
+pub fn classes(calm_knots: F64, reach_km: F64) -> List<Html> {
+  entries = Change.all.map(class => {
     (name, meaning) = match class {
       :reversing => ("Reversing", "turns by 120° or more")
       :turning => ("Turning", "turns by 46° to 119°")
@@ -63,11 +63,14 @@ pub fn classes(calm_knots: F64) -> List<Html> {
       :calm => ("Calm", "under {calm_knots} knots in either season")
     }
 
-    entry(235.0 * F64(Int(class)), swatch(paint.class_color(class)), name, meaning)
+    entry(210.0 * F64(Int(class)), swatch(paint.class_color(class)), name, meaning)
   })
+
+  unclassed = "a season has no reading within {reach_km} km"
+  entries + [entry(900.0, swatch(paint.paper), "Blank", unclassed)]
 }
 
-// This goes at the far right.
+// This goes at the far right of a season's key.
 pub fn blank(reach_km: F64) -> Html {
   entry(980.0, swatch(paint.paper), "Blank", "no reading within {reach_km} km")
 }

@@ -231,7 +231,7 @@ def check_run(rows, coast, view, options, reach_km, calm_knots, pair, whirls):
         "Turning": "turns by 46° to 119°",
         "Steady": "turns by 45° or less",
         "Calm": f"under {calm_knots} knots in either season",
-        "Blank": blank_meaning,
+        "Blank": f"a season has {blank_meaning}",
     }
     first, second = (seasons[name] for name in pair)
     check_classes(sheet, first, second, calm_knots, summary)
