@@ -211,6 +211,14 @@ test "a season's name is matched exactly, apart from spaces around it" with scen
   })
 }
 
+test "no kind of space around a name makes another season" with scenarios {
+  space = each("\u{a0}", "\u{202f}", "\u{3000}", "\n")
+  with_readings(two_seasons + "\"{space}Winter{space}\",11,61,45,15\n", () => {
+    expect draw().stdout.starts_with("1-winter.svg: 2 readings")
+    expect draw("--compare '{space}Winter' --compare 'Summer{space}'") == draw()
+  })
+}
+
 test "the reach decides how much of a map has wind" with scenarios {
   // The view is about 1100 km square, and the four pixels nearest the reading are 49 km from it.
   (km, share) = each((48, "0.0%"), (50, "1.6%"), (750, "100.0%"))
