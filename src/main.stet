@@ -2,6 +2,7 @@
 import cli
 import io
 import system
+import unicode
 import ./atlas { Atlas, Plan, Plate }
 import ./blend
 import ./change
@@ -78,10 +79,10 @@ fn choose_pair(names: [Text], seasons: [Season]) -> (Size, Size) {
     fail Failure.bad_input("two seasons are needed, and there's only {known}")
   }
 
-  match names {
+  match names.map(name => unicode.trim(name)) {
     [] if seasons.size == 2 => (0, 1)
-    [first, second] if first.trim() != second.trim() =>
-      (find_season(seasons, first.trim()), find_season(seasons, second.trim()))
+    [first, second] if first != second =>
+      (find_season(seasons, first), find_season(seasons, second))
     else => fail Failure.bad_input("give --compare twice, to choose two of {known}")
   }
 }

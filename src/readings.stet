@@ -1,5 +1,6 @@
 // Reads the curator's wind readings from CSV.
 import csv
+import unicode
 import ./globe { Latitude, Longitude, Place }
 import ./wind { Bearing, Knots, Wind }
 
@@ -16,7 +17,7 @@ pub fn parse(text: Str) -> List<Season> {
   for row in csv.decode<Row>(text, ',', csv.RecordOptions { trim_cells: true }) {
     place = Place { lat: row.lat, lon: row.lon }
     reading = Reading { place, wind: Wind.blowing_from(row.from, row.knots) }
-    by_season.get_or_insert(row.season, []).push(reading)
+    by_season.get_or_insert(unicode.trim(row.season), []).push(reading)
   }
 
   by_season.map((name, readings) => Season { name, readings })
