@@ -51,6 +51,27 @@ test "a season's name can't add markup or leave the folder" with scenarios {
   })
 }
 
+const unsafe_chars =
+  List.filled_by(0x3000, code => Char.of(u32(code)) else ' ').filter(c => c.is_unsafe_to_print())
+
+test "nothing in a season's name makes what's printed unsafe for a terminal" with scenarios {
+  // They go a few at a time, since a long name is cut short.
+  some_chars = unsafe_chars[8 * each(0..unsafe_chars.size.ceil_div(8))..].first_items(8)
+  name = "Winter" + some_chars.map(c => "{c}x").join("")
+
+  // With one season or three, the names are printed in a refusal.
+  (others, exit_code, line_count) =
+    each((header + "", 2, 1), (header + "Summer,0,0,0,0\n", 0, 3), (two_seasons, 2, 1))
+  with_readings("{others}\"{name}\",10,60,45,15\n", () => {
+    ran = draw()
+    lines = (ran.stdout + ran.stderr).lines().map(line => line.char_list())
+    expect ran.exit_code == exit_code and lines.size == line_count
+
+    // A tab does no harm, and `io.report` keeps it.
+    expect not lines.any(line => line.any(c => c.is_unsafe_to_print() and c != '\t'))
+  })
+}
+
 test "bad readings are refused before anything is saved" with scenarios {
   (text, message) = each(
     (header + "", "winds.csv: there are no readings"),
