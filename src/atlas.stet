@@ -1,5 +1,6 @@
 // Makes the maps. They share one view, one scale of speeds and one sheet of noise.
 import markup
+import unicode
 import vectors { Vec2 }
 import ./arrows
 import ./blend { ReachKm, Survey }
@@ -208,9 +209,13 @@ pub fn Atlas.reversal_map(self, first: Study, second: Study) -> Plate uses nothi
 // The number keeps the seasons in order, and keeps apart two whose names differ only in characters
 // that are left out. The name is cut short so that any file system will take it.
 pub fn season_file(number: Size, name: Str) -> Text {
-  words = name.lower_ascii().split_in(not_in_file_names).filter(word => not word.is_empty())
+  lower = name.lower_ascii()
+  words = unicode.split_where(lower, is_left_out).filter(word => not word.is_empty())
   label = if words.is_empty() { "season" } else { words.join("-") }
   "{number}-{label.first_bytes(60)}.svg"
 }
 
-const not_in_file_names = ascii_set_where(c => not (c.is_letter() or c.is_digit()))
+// Other scripts are kept, but the file's name is printed, so it mustn't control the terminal.
+fn is_left_out(c: Char) -> Bool {
+  if Int(c) < 0x80 { c is not 'a'..='z' | '0'..='9' } else { c.is_unsafe_to_print() }
+}
