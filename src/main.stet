@@ -128,6 +128,9 @@ fn run(options: Options) {
   claim if fails :bad_input(_) { save never called }
   claim if succeeds { save never failed }
 
+  // If nobody is reading, any other print ends the program silently, with maps still to save.
+  claim never uses Console except [io.write_stdout]
+
   seasons = read_seasons(options.readings)
   (first_at, second_at) = choose_pair(options.compare, seasons)
   plan = Plan {
