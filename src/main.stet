@@ -97,6 +97,13 @@ fn is_input(options: Options, path: Path) -> Bool {
     or (options.coast is some(file) and io.is_same_file(path, file.path()))
 }
 
+// The maps are still wanted if nobody reads these lines, as after `| head -1`.
+fn print_line(line: Str) {
+  io.write_stdout("{line}\n") catch e {
+    if e.reason is not :closed { fail Failure.write_failed("{e.unquoted()}") }
+  }
+}
+
 fn save(options: Options, name: Str, plate: Plate) {
   claim before io.save(target, _, _) { last is_input(path: target) returned false }
   claim if succeeds { io.save returned _ }
@@ -113,7 +120,7 @@ fn save(options: Options, name: Str, plate: Plate) {
     fail Failure.write_failed("{e.unquoted()}")
   }
 
-  Console.print("{name}: {plate.summary}")
+  print_line("{name}: {plate.summary}")
 }
 
 fn run(options: Options) {

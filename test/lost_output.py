@@ -19,3 +19,8 @@ os.close(reader)
 ending = draw("unread", writer)
 assert sorted(os.listdir("unread")) == ["1-winter.svg", "2-summer.svg", "reversal.svg"]
 assert ending == (0, ""), ending
+
+if os.path.exists("/dev/full"):
+    with open("/dev/full", "w") as full:
+        ending = draw("full", full)
+    assert ending == (3, "monsoon: standard output: the disk is full\n"), ending
