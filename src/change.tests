@@ -23,6 +23,11 @@ test "the class follows the angle between two bearings" (
   }
 }
 
+test "faint winds that are 120 degrees apart are reversing, if they aren't calm" {
+  (first, second) = (Wind.blowing_from(20.0, 0.02), Wind.blowing_from(140.0, 0.02))
+  expect classify(first, second, wind.to_units(0.01)) == :reversing
+}
+
 test "a turn counts to the nearest degree, to the left or the right" (from: Degrees) {
   (turn, class) = each(
     (45.49, Change.steady),
