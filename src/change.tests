@@ -28,6 +28,17 @@ test "faint winds that are 120 degrees apart are reversing, if they aren't calm"
   expect classify(first, second, wind.to_units(0.01)) == :reversing
 }
 
+test "at any limit, winds that just blow are classed by their bearings, and slower ones are calm" (
+  a: Degrees,
+  knots: CalmKnots,
+) {
+  (first, limit) = (Wind.blowing_from(F64(a), knots), wind.to_units(knots))
+  for b in 0..360 {
+    expect classify(first, Wind.blowing_from(F64(b), knots), limit) == class_by_bearings(a, b)
+    expect classify(first, Wind.blowing_from(F64(b), knots * 0.999), limit) == :calm
+  }
+}
+
 test "a turn counts to the nearest degree, to the left or the right" (from: Degrees) {
   (turn, class) = each(
     (45.49, Change.steady),
