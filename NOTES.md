@@ -6,9 +6,6 @@
 - Where do the classes divide? The spec gives no numbers. Here a turn of 120° or more is reversing,
   which is the usual test of a monsoon, 45° or less is steady, and under 3 knots is calm.
 - How far from a reading is too far? Here it's 600 km, unless the curator says otherwise.
-- Does anyone need `--calm` under 0.2 knots? Winds are kept to a thousandth of a knot, so the turn
-  between two slower than that can be over half a degree out: readings of 0.02 knots from 20° and
-  140° come out turning, though they're 120° apart. Here such a limit is still allowed.
 
 ## What must always hold
 1. Winds are blended as vectors: readings on either side of north never average to south.

@@ -180,14 +180,14 @@ pub fn Atlas.reversal_map(self, first: Study, second: Study) -> Plate uses nothi
       and drawn.picture.cells.size == second.winds.cells.size
       and every index, color in drawn.picture.cells {
         if first.winds.cells[index] is some(a) and second.winds.cells[index] is some(b) {
-          paint.is_shade_of(color, change.classify(a.wind, b.wind, wind.to_units(@plan.calm)))
+          paint.is_shade_of(color, change.classify(a.wind, b.wind, change.calm_limit(@plan.calm)))
         } else {
           color == paint.paper
         }
       }
   }
 
-  changes = change.compare(first.winds, second.winds, wind.to_units(@plan.calm))
+  changes = change.compare(first.winds, second.winds, change.calm_limit(@plan.calm))
 
   // The seasons' strokes line up where the wind reverses or holds, and cross where it turns.
   weave = grid.filled_by(changes.width, changes.height, (x, y) => {

@@ -11,7 +11,7 @@ fn wind_at(readings: [Reading], lon: F64) -> Wind? {
 
 test "winds from 350 and 10 degrees blend to a north wind" {
   expect wind_at([on_equator(-1.0, 350.0, 10.0), on_equator(1.0, 10.0, 10.0)], 0.0)
-    == Wind { east: 0, north: -9848 }
+    == Wind { east: 0, north: -9_848_078 }
 }
 
 test "opposite winds cancel to a calm, which isn't a blank" {

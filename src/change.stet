@@ -12,6 +12,11 @@ pub type CalmKnots = F64 where 0.01 <= it <= 250.0, "must be 0.01 to 250 knots"
 // The same, in a Wind's units.
 pub type CalmLimit = wind.Component where it > 0
 
+// This rounds down, so that a reading of exactly `knots` is never calm.
+pub fn calm_limit(knots: CalmKnots) -> CalmLimit {
+  (knots * F64(wind.units_per_knot)).floor().to_int() else panic("a limit is finite")
+}
+
 // A turn counts to the nearest degree, so that readings exactly 45 or 120 degrees apart don't fall
 // either way by rounding. These are the tangents, in ten-thousandths, of 45.5 degrees from the same
 // direction and of 60.5 degrees from the opposite one.
@@ -66,8 +71,8 @@ pub fn classify(a: Wind, b: Wind, limit: CalmLimit) -> Change {
 
   if is_calm(a, limit) or is_calm(b, limit) { return :calm }
 
-  along = a.east * b.east + a.north * b.north
-  across = (a.east * b.north - a.north * b.east).abs()
+  along: i128 = a.east * b.east + a.north * b.north
+  across = i128((a.east * b.north - a.north * b.east).abs())
   if across * slope_unit <= along * steady_slope { return :steady }
   if across * slope_unit <= -along * reversing_slope { return :reversing }
   :turning

@@ -3,7 +3,7 @@ import ./blend { Estimate }
 type Degrees = Int where 0 <= it < 360
 type Breeze = Int where 3 <= it <= 250
 
-const three_knots = 3000
+const three_knots = 3_000_000
 
 // The rule in a sailor's terms, with no vectors.
 fn class_by_bearings(a: Int, b: Int) -> Change {
@@ -25,14 +25,14 @@ test "the class follows the angle between two bearings" (
 
 test "faint winds that are 120 degrees apart are reversing, if they aren't calm" {
   (first, second) = (Wind.blowing_from(20.0, 0.02), Wind.blowing_from(140.0, 0.02))
-  expect classify(first, second, wind.to_units(0.01)) == :reversing
+  expect classify(first, second, calm_limit(0.01)) == :reversing
 }
 
 test "at any limit, winds that just blow are classed by their bearings, and slower ones are calm" (
   a: Degrees,
   knots: CalmKnots,
 ) {
-  (first, limit) = (Wind.blowing_from(F64(a), knots), wind.to_units(knots))
+  (first, limit) = (Wind.blowing_from(F64(a), knots), calm_limit(knots))
   for b in 0..360 {
     expect classify(first, Wind.blowing_from(F64(b), knots), limit) == class_by_bearings(a, b)
     expect classify(first, Wind.blowing_from(F64(b), knots * 0.999), limit) == :calm
@@ -60,9 +60,17 @@ test "a wind just under the limit is calm, and one at the limit isn't" {
   }
 }
 
+test "a wind at a limit that's between two units isn't calm" {
+  knots = 182.04837152468272
+  for bearing in 0..360 {
+    air = Wind.blowing_from(F64(bearing), knots)
+    expect classify(air, air, calm_limit(knots)) == :steady
+  }
+}
+
 test "still air is calm at the lowest limit" {
   still = Wind { east: 0, north: 0 }
-  expect classify(still, still, wind.to_units(0.01)) == :calm
+  expect classify(still, still, calm_limit(0.01)) == :calm
 }
 
 fn row_of(bearings: [F64?]) -> Field {

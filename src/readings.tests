@@ -3,8 +3,9 @@ const header = "season,lat,lon,from,knots\n"
 test "readings are grouped by season, in the file's order" {
   seasons = parse(header + "Winter,10,60,0,5\nSummer,-4.5,40,180,20\n Winter , 11, 61, 90, 0\n")
   expect seasons.map(season => "{season.name} {season.readings.size}") == ["Winter 2", "Summer 1"]
-  expect seasons[1].readings
-    == [Reading { place: Place { lat: -4.5, lon: 40.0 }, wind: Wind { east: 0, north: 20_000 } }]
+  expect seasons[1].readings == [
+    Reading { place: Place { lat: -4.5, lon: 40.0 }, wind: Wind { east: 0, north: 20_000_000 } },
+  ]
 }
 
 test "columns may come in any order, with others among them" {

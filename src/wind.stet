@@ -1,8 +1,9 @@
-// A wind is a vector of whole thousandths of a knot, so that the rules about blending and comparing
-// winds are exact.
+// A wind is a vector of whole millionths of a knot, so that the rules about blending and comparing
+// winds are exact. That keeps the bearing of the faintest wind that --calm can let through to a
+// hundredth of a degree.
 import vectors { Vec2, vec2 }
 
-pub const units_per_knot = 1000
+pub const units_per_knot = 1_000_000
 
 // The strongest gust ever measured was 220 knots, so more than this is a mistake, or a marker such
 // as 999 for a missing reading.
