@@ -16,6 +16,14 @@ test "a harbor is named only if it's in view" {
   expect not drawn(:harbor("Lamu", Place { lat: 0.0, lon: 41.0 })).contains("Lamu")
 }
 
+test "a harbor just south of the map isn't named on it" {
+  expect not drawn(:harbor("Kilwa", Place { lat: -1.1, lon: 175.0 })).contains("Kilwa")
+}
+
+test "a harbor at the top of the map has its name below it" {
+  expect drawn(:harbor("Basra", Place { lat: 1.0, lon: 175.0 })).contains(`y="15"`)
+}
+
 test "a north wind's arrow has its head at the bottom" {
   square = View { west: 0.0, south: -0.1, east: 0.2, north: 0.1 }
   north_wind = Flow(samples.square(24, (_, _) => vec2(0.0, -9.0)))
