@@ -46,15 +46,21 @@ fn shore(outline: Outline, area: View) -> List<Html> {
 // The name goes on the side away from the map's middle, which around an ocean is the land, unless
 // it would run off the map there.
 fn harbor(name: Str, place: Place, area: View) -> List<Html> {
-  width = area.extent(chart.map_side).x
+  if not (area.south <= place.lat <= area.north) { return [] }
+
+  Vec2 { x: width, y: height } = area.extent(chart.map_side)
   room = 12.0 + 9.0 * F64(name.char_count())
   turns_in_view([place], area).map(turns => {
     point = project([place], area, turns)[0]
     is_left = if point.x < width / 2.0 { point.x > room } else { point.x > width - room }
     (offset, anchor) = if is_left { (-9, "end") } else { (9, "start") }
+
+    // At the top or the bottom of the map, the name moves in far enough for its letters to fit.
+    baseline = max(min(point.y - 2.0, height - 5.0), 15.0)
+    drop = (baseline - point.y).round_to(1)
     """
       <g class="harbor" transform="translate({point.x.round_to(1)} {point.y.round_to(1)})">
-      <circle r="4"/><text x="{offset}" y="-2" text-anchor="{anchor}">{name}</text></g>
+      <circle r="4"/><text x="{offset}" y="{drop}" text-anchor="{anchor}">{name}</text></g>
       """
   })
 }
