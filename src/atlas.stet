@@ -1,7 +1,7 @@
 // Makes the maps. They share one view, one scale of speeds and one sheet of noise.
 import markup
 import unicode
-import vectors { Vec2 }
+import vectors { Vec2, Vec3 }
 import ./arrows
 import ./blend { ReachKm, Survey }
 import ./change { CalmKnots, Change }
@@ -55,12 +55,16 @@ pub fn Atlas.new(plan: Plan, seasons: [Season]) -> Atlas uses nothing {
   Atlas { plan, top_knots: top_of_scale(seasons), grain: strokes.noise(width, height, plan.seed) }
 }
 
+// Where the pixel at `index` is on the globe. Only claims use this.
+fn Atlas.position(self, index: Size) -> Vec3<F64> {
+  (width, height) = (@grain.width, @grain.height)
+  field.position(@plan.area, width, height, index % width, index / width)
+}
+
 // Whether a reading is within the plan's reach of the pixel at `index`. Only claims use this.
 fn Atlas.reaches(self, reading: Reading, index: Size) -> Bool {
-  (width, height) = (@grain.width, @grain.height)
-  pixel = field.position(@plan.area, width, height, index % width, index / width)
   reach = globe.chord(@plan.reach)
-  (reading.place.position() - pixel).length_squared() <= reach * reach
+  (reading.place.position() - @position(index)).length_squared() <= reach * reach
 }
 
 pub fn Atlas.study(self, season: Season) -> Study uses nothing {
@@ -78,6 +82,11 @@ pub fn Atlas.study(self, season: Season) -> Study uses nothing {
         }
       }
     }
+  }
+
+  // Each wind is the blend of this season's readings at that pixel, so its speed is right too.
+  claim every index, cell in result.winds.cells {
+    identical(cell, Survey(season.readings, @plan.reach).estimate(@position(index)))
   }
 
   // The strokes and the arrows follow those same winds.
@@ -102,6 +111,14 @@ pub fn Atlas.season_map(self, study: Study) -> Plate uses nothing {
       if cell is none { drawn.picture.cells[index] == paint.paper }
     }
   }
+
+  // The colors, the strokes, the arrows and the whirls all come from this study.
+  claim before paint.speeds(winds, texture, _) {
+    identical(winds, study.winds) and identical(texture, study.texture)
+  }
+
+  claim before marks.arrows_at(_, flow, _, _) { identical(flow, study.flow) }
+  claim before whirls.find(winds, _) { identical(winds, study.winds) }
 
   // The paint and its key have the one scale that all seasons share.
   claim before paint.speeds(_, _, top_knots) { top_knots == @top_knots }

@@ -134,6 +134,7 @@ fn run(options: Options) {
 
   claim if fails :bad_input(_) { save never called }
   claim if succeeds { save never failed }
+  claim if succeeds { save(name: "reversal.svg") returned _ }
 
   // If nobody is reading, any other print ends the program silently, with maps still to save.
   claim never uses Console except [io.write_stdout]
