@@ -156,6 +156,27 @@ test "a coast is drawn on the maps, and a bad one is refused" with scenarios {
   })
 }
 
+// A thorough run damages these files, to look for a panic anywhere from reading to saving.
+test "files that use every part of their formats are drawn" with scenarios {
+  sheet = "\u{feff}ship,season,lat,lon,from,knots\r\n"
+    + "\"Sohar, \"\"the boom\"\"\",Winter,-2.25,40.9,22.5,1.1e1\r\n"
+    + ", صيف ,-4,39.7,360,0\r\n,,,,,\r\n"
+  outlines = `{"type":"FeatureCollection","features":[{"type":"Feature","geometry":null},`
+    + `{"type":"Feature","properties":{"name":"L\u0061mu"},"geometry":`
+    + `{"type":"GeometryCollection","geometries":[{"type":"Point","coordinates":[40.9,-2.3,0]},`
+    + `{"type":"MultiPoint","coordinates":[[40,-3]]},`
+    + `{"type":"LineString","coordinates":[[39,-5],[41,-1]]},`
+    + `{"type":"MultiLineString","coordinates":[[[39,-4],[42,0]]]},`
+    + `{"type":"Polygon","coordinates":[[[30,-90],[40,0],[30,9]],[[35,0],[38,0],[35,1]]]},`
+    + `{"type":"MultiPolygon","coordinates":[[[[39,-6],[40,-6],[39,-5]]]]}]}}]}`
+  with_readings(sheet, () => {
+    write_file("coast.json", outlines)
+    expect draw("--coast coast.json").exit_code == 0
+    svg = saved("2-صيف.svg")
+    for part in [">Lamu<", "class='shore'", "class='land'"] { expect svg.count(part) == 2 }
+  })
+}
+
 const clockwise = "Winter,2,60,270,9\nWinter,0,62,0,9\nWinter,-2,60,90,9\nWinter,0,58,180,9\n"
 
 const counterclockwise =
@@ -167,6 +188,13 @@ test "a cyclone is marked at its eye, turning its own way" with scenarios {
     at_the_eye = "translate(599.3 600)'><path class='whirl' transform="
     expect saved("1-winter.svg").contains("{at_the_eye}'scale(1 1)'")
     expect saved("2-summer.svg").contains("{at_the_eye}'scale(-1 1)'")
+  })
+}
+
+test "a cyclone is marked though a calm reading at its eye nearly stills it" with scenarios {
+  ring = "Winter,5.35,60,270,5\nWinter,0,65.35,0,5\nWinter,-5.35,60,90,5\nWinter,0,54.65,180,5\n"
+  with_readings(header + ring + "Winter,0,60,0,0\nSummer,0,60,0,9\n", () => {
+    expect draw("--view 59.8,-0.2,60.2,0.2").stdout.count(", 1 whirl\n") == 1
   })
 }
 
