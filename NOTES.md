@@ -6,6 +6,14 @@
 - Where do the classes divide? The spec gives no numbers. Here a turn of 120° or more is reversing,
   which is the usual test of a monsoon, 45° or less is steady, and under 3 knots is calm.
 - How far from a reading is too far? Here it's 600 km, unless the curator says otherwise.
+- Will large maps be opened in anything but a browser? The paint is one uncompressed picture, which
+  passes 10 MB from about `--size 1580`, and then librsvg refuses the file at its default limits.
+  Chromium draws even the largest. The alternative is to compress the picture, or save it apart.
+- Will anyone supply dense grids of readings? Every pixel looks at every reading, so 10,000 in each
+  of two seasons take over a minute on four cores. An index by place would speed that up.
+- Should the printed shares leave out the land? Here they count it, so they aren't shares of the sea.
+- Should a fitted view cross the date line by itself? Here readings at 179 and -179 give a strip
+  round the whole world, unless the second is written as 181 or `--view` is given.
 
 ## What must always hold
 1. Winds are blended as vectors: readings on either side of north never average to south.
@@ -21,13 +29,15 @@
 - A turn is counted to the nearest degree, so readings exactly 120° apart are reversing.
 - Nearer readings weigh more. The blend is smoothed, so at a reading's own place its neighbors count
   a little too. Readings at the same place are averaged.
+- A reading keeps its compass bearing throughout its reach, even near a pole, where north at one
+  place isn't parallel to north at the next.
 - Land doesn't block the wind. It's a pale veil over the strokes, and its pixels are classed too.
 - The printed shares count pixels, not area. The reversal map's are shares of the classed pixels.
 - On a season's map, the paint thins to a wash in about the last tenth of the reach.
 - All seasons share one scale of speeds, which ends at the next 5 knots above the fastest reading.
 - A whirl is judged on the circle that marks it, so one that's smaller than the mark, or is cut by a
-  blank or the map's edge, isn't marked. Nor is wind that spirals nearly straight in or out,
-  or that turns by a right angle or more from one pixel of the circle to the next. Under
+  blank, still air or the map's edge, isn't marked. Nor is wind that spirals nearly straight in or
+  out, or that turns by a right angle or more from one pixel of the circle to the next. Under
   `--size 120` the circle is wider than the mark, since its radius is at least two pixels.
 - The reversal map's arrows come in pairs, and a pair is left out if either shaft would run onto a
   calm or a blank. A shaft is checked at 13 points, so it can cross a hairline between two of them.
@@ -35,7 +45,9 @@
   in degrees as at the equator.
 - A reading of over 250 knots is refused, as a mistake or a marker for missing data.
 - Maps are in Mercator's projection, and end at 85° north and south. To cross the date line, write
-  the view's or the readings' longitudes on past 180.
-- Seasons' names are compared exactly, apart from spaces around them.
+  the view's or the readings' longitudes on past 180. A view is at least 0.001° each way.
+- A harbor is drawn only if its point is in the view.
+- A CSV file is refused if two columns have the same name, even ones that would be ignored.
+- Seasons' names are compared exactly, apart from spaces of any kind around them.
 - A run replaces maps of the same names, one at a time, and leaves other files. It never replaces
   one of its inputs.
