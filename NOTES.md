@@ -1,19 +1,7 @@
 # Notes
 
 ## Open questions
-- Is a place calm if its wind is light in one season, or only if it's light in both? Here one is
-  enough, since a wind too light to have a direction can't be said to reverse or to hold.
-- Where do the classes divide? The spec gives no numbers. Here a turn of 120° or more is reversing,
-  which is the usual test of a monsoon, 45° or less is steady, and under 3 knots is calm.
-- How far from a reading is too far? Here it's 600 km, unless the curator says otherwise.
-- Will large maps be opened in anything but a browser? The paint is one uncompressed picture, which
-  passes 10 MB from about `--size 1580`, and then librsvg refuses the file at its default limits.
-  Chromium draws even the largest. The alternative is to compress the picture, or save it apart.
-- Will anyone supply dense grids of readings? Every pixel looks at every reading, so 10,000 in each
-  of two seasons take over a minute on four cores. An index by place would speed that up.
-- Should the printed shares leave out the land? Here they count it, so they aren't shares of the sea.
-- Should a fitted view cross the date line by itself? Here readings at 179 and -179 give a strip
-  round the whole world, unless the second is written as 181 or `--view` is given.
+None.
 
 ## What must always hold
 1. Winds are blended as vectors: readings on either side of north never average to south.
@@ -26,13 +14,16 @@
 7. The same files, options and seed give the same maps, and the seed changes only the brushwork.
 
 ## Other rules
+- A place is calm if its wind is light in either season.
+- A turn of 120° or more is reversing, and one of 45° or less is steady.
 - A turn is counted to the nearest degree, so readings exactly 120° apart are reversing.
 - Nearer readings weigh more. The blend is smoothed, so at a reading's own place its neighbors count
   a little too. Readings at the same place are averaged.
 - A reading keeps its compass bearing throughout its reach, even near a pole, where north at one
   place isn't parallel to north at the next.
 - Land doesn't block the wind. It's a pale veil over the strokes, and its pixels are classed too.
-- The printed shares count pixels, not area. The reversal map's are shares of the classed pixels.
+- The printed shares count pixels, not area, and they count land. The reversal map's are shares of
+  the classed pixels.
 - On a season's map, the paint thins to a wash in about the last tenth of the reach.
 - All seasons share one scale of speeds, which ends at the next 5 knots above the fastest reading.
 - A whirl is judged on the circle that marks it, so one that's smaller than the mark, or is cut by a
