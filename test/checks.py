@@ -185,6 +185,13 @@ def check_coasts(sheet, view, coast):
         assert view.is_at(sheet.harbors()[name], lat, lon), (sheet.title, name)
 
 
+def draw(rows, options):
+    """Saves these readings' maps in maps/, and returns the printed lines."""
+    Path("winds.csv").write_text("\n".join(["season,lat,lon,from,knots", *rows]))
+    command = [os.environ["PROGRAM"], "winds.csv", "--out", "maps", *options.split()]
+    return check_output(command, text=True).splitlines()
+
+
 def read_twins(file):
     """The same map from two seeds, which may differ in nothing but the shades of its pixels."""
     sheet, twin = Sheet(f"maps/{file}"), Sheet(f"twins/{file}")

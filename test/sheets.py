@@ -28,6 +28,18 @@ def arc_head(part):
     return barb, tip, other_barb
 
 
+def texts(element, x=0, y=0, anchor="start"):
+    """Each text in an element, with its anchor and where that is."""
+    anchor = element.get("text-anchor", anchor)
+    if element.get("transform", "").startswith("translate"):
+        right, down = numbers(element.get("transform"))
+        x, y = x + right, y + down
+    if element.tag == "text":
+        yield element, anchor, x + float(element.get("x", 0)), y + float(element.get("y"))
+    for child in element:
+        yield from texts(child, x, y, anchor)
+
+
 def oklab(color):
     """A color's lightness, which the strokes vary, and its tint as a + b * 1j, which they don't."""
     r, g, b = (v / 3294.6 if v <= 10 else ((v / 255 + 0.055) / 1.055) ** 2.4 for v in color)
@@ -49,6 +61,8 @@ class Sheet:
         self.subtitle = self.root.find("g/text[@class='subtitle']").text
         self.frame = self.root.find(".//svg")
         self.extent = float(self.frame.get("width")), float(self.frame.get("height"))
+        self.size = numbers(self.root.get("viewBox"))[2:]
+        self.corner = numbers(self.root.find("g[svg]").get("transform"))
         image = dict(self.frame.find("image").attrib)
         png = base64.b64decode(image.pop("href").split(",")[1])
         assert image == {"width": "100%", "height": "100%", "preserveAspectRatio": "none"}
@@ -58,6 +72,10 @@ class Sheet:
 
     def point(self, x, y):
         return x / self.extent[0], y / self.extent[1]
+
+    def on_sheet(self, point):
+        """Where a point of the map is, in the sheet's units from its top left."""
+        return tuple(at + part * side for at, part, side in zip(self.corner, point, self.extent))
 
     def color(self, x, y):
         at = y * (1 + 3 * self.width) + 1 + 3 * x

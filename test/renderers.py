@@ -1,0 +1,75 @@
+"""Draws a saved map with librsvg and with Chromium, each at its default limits."""
+import os
+import shutil
+from ctypes import CDLL, POINTER, Structure, byref, c_char_p, c_double, c_int, c_void_p, string_at
+from ctypes.util import find_library
+from pathlib import Path
+from subprocess import run
+from tempfile import TemporaryDirectory
+
+
+class Pointer(c_void_p):
+    """ctypes would turn a plain c_void_p into an int, and pass that on as 32 bits."""
+
+
+class GError(Structure):
+    _fields_ = [("domain", c_int), ("code", c_int), ("message", c_char_p)]
+
+
+def pointer_from(function, *arguments):
+    function.restype = Pointer
+    return function(*arguments)
+
+
+class Picture:
+    def __init__(self, cairo, surface):
+        cairo.cairo_surface_flush(surface)
+        self.width = cairo.cairo_image_surface_get_width(surface)
+        self.height = cairo.cairo_image_surface_get_height(surface)
+        data = pointer_from(cairo.cairo_image_surface_get_data, surface)
+        self.bgra = string_at(data, 4 * self.width * self.height)
+        cairo.cairo_surface_destroy(surface)
+
+    def color(self, x, y):
+        assert 0 <= x < self.width and 0 <= y < self.height, (x, y)
+        at = 4 * (int(y) * self.width + int(x))
+        return tuple(self.bgra[at:at + 3][::-1])
+
+
+def librsvg(path, width, height):
+    rsvg, cairo = CDLL(find_library("rsvg-2")), CDLL(find_library("cairo"))
+    error = POINTER(GError)()
+    handle = pointer_from(rsvg.rsvg_handle_new_from_file, os.fsencode(path), byref(error))
+    assert handle, f"librsvg refuses {path}: {error.contents.message.decode()}"
+    surface = pointer_from(cairo.cairo_image_surface_create, 0, width, height)
+    context = pointer_from(cairo.cairo_create, surface)
+    viewport = (c_double * 4)(0, 0, width, height)
+    is_drawn = rsvg.rsvg_handle_render_document(handle, context, viewport, byref(error))
+    assert is_drawn, f"librsvg can't draw {path}: {error.contents.message.decode()}"
+    cairo.cairo_destroy(context)
+    rsvg.g_object_unref(handle)
+    return Picture(cairo, surface)
+
+
+def chromium(path, width, height):
+    cairo = CDLL(find_library("cairo"))
+    with TemporaryDirectory(ignore_cleanup_errors=True) as folder:
+        # Chromium's sandbox doesn't start as root, and these files are our own.
+        run([
+            "chromium", "--headless", "--no-sandbox", "--disable-gpu", "--hide-scrollbars",
+            "--disable-background-networking", f"--user-data-dir={folder}",
+            f"--window-size={width},{height}", f"--screenshot={folder}/shot.png",
+            Path(path).resolve().as_uri(),
+        ], check=True, capture_output=True, timeout=300)
+        shot = os.fsencode(f"{folder}/shot.png")
+        picture = Picture(cairo, pointer_from(cairo.cairo_image_surface_create_from_png, shot))
+    assert (picture.width, picture.height) == (width, height)
+    return picture
+
+
+FOUND = {librsvg: find_library("rsvg-2"), chromium: shutil.which("chromium")}
+RENDERERS = [render for render, found in FOUND.items() if found]
+
+# A script still runs with what's here, but it's reported as skipped.
+if missing := [render.__name__ for render in FOUND if render not in RENDERERS]:
+    Path(os.environ["SKIP_FILE"]).write_text(f"not installed: {', '.join(missing)}")

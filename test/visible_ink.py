@@ -1,0 +1,101 @@
+#!/usr/bin/env python3
+"""Renders maps, and checks that a visitor can see their arrows, whirls and words."""
+import json
+import re
+from cmath import rect
+from math import dist, radians
+from pathlib import Path
+from statistics import mean
+
+import model
+from checks import check_arrows, check_whirls, draw
+from renderers import RENDERERS
+from sheets import Sheet, outlines, texts
+
+# At this zoom, the thinnest mark covers whole pixels.
+ZOOM = 2
+
+
+def luminance(color):
+    r, g, b = (v / 3294.6 if v <= 10 else ((v / 255 + 0.055) / 1.055) ** 2.4 for v in color)
+    return 0.2126 * r + 0.7152 * g + 0.0722 * b
+
+
+def contrast(light, dark):
+    """As WCAG measures it. Text is readable from 4.5."""
+    return (luminance(light) + 0.05) / (luminance(dark) + 0.05)
+
+
+def color_at(picture, x, y):
+    return picture.color(x * ZOOM, y * ZOOM)
+
+
+def check_arrows_show(sheet, picture):
+    """Every piece of each shaft, and both barbs, are in the arrow's ink."""
+    for ink, tone in (("pale", (255, 255, 255)), ("dark", (0, 0, 0))):
+        for path in sheet.frame.findall(f"path[@class='arrow {ink}']"):
+            for corners in outlines(path):
+                for start, end in zip(corners, corners[1:]):
+                    color = color_at(picture, *sheet.on_sheet(sheet.pointer(start, end)[0]))
+                    assert dist(color, tone) < 80, ("an arrow doesn't show", sheet.title, ink)
+
+
+def check_whirls_show(sheet, picture):
+    """A gold ring goes most of the way round."""
+    for heads in sheet.whirls():
+        x, y = map(mean, zip(*(sheet.on_sheet(point) for point, _ in heads)))
+        ring = (rect(20, radians(angle)) for angle in range(0, 360, 5))
+        colors = (color_at(picture, x + step.real, y + step.imag) for step in ring)
+        gold = mean(dist(color, (255, 210, 90)) < 50 for color in colors)
+        assert gold > 0.7, ("a whirl doesn't show", sheet.title)
+
+
+def check_words_show(sheet, picture, wordless):
+    """Each text has dark letters on a light ground, in a box that it would fill in any font."""
+    for text, anchor, x, y in texts(sheet.root):
+        size = float(text.get("font-size", 14))
+        width = 0.38 * size * len(text.text)
+        left = x - width * {"start": 0, "middle": 0.5, "end": 1}[anchor]
+        box = [
+            (picture.color(column, row), wordless.color(column, row))
+            for column in range(round(left * ZOOM), round((left + width) * ZOOM))
+            for row in range(round((y - 0.6 * size) * ZOOM), round(y * ZOOM))
+        ]
+        lightest = max((color for color, _ in box), key=luminance)
+        letters = mean(color != bare and contrast(lightest, color) >= 4.5 for color, bare in box)
+        ground = mean(contrast(lightest, color) < 1.5 for color, _ in box)
+        assert letters > 0.05 and ground > 0.3, ("can't be read", sheet.title, text.text)
+
+
+def check_ink(path):
+    sheet = Sheet(path)
+    Path("wordless.svg").write_text(re.sub("<text.*?</text>", "", Path(path).read_text()))
+    size = [round(side * ZOOM) for side in sheet.size]
+    for render in RENDERERS:
+        picture = render(path, *size)
+        check_arrows_show(sheet, picture)
+        check_whirls_show(sheet, picture)
+        check_words_show(sheet, picture, render("wordless.svg", *size))
+
+
+rows = ["Storm,2,60,90,20", "Storm,0,58,0,20", "Storm,-2,60,270,20", "Storm,0,62,180,20"]
+printed = draw([*rows, "Lull,0,60,90,1"], "--size 200 --view 56,-4,64,4")
+assert printed == [
+    "1-storm.svg: 4 readings, wind on 100.0% of the map, 1 whirl",
+    "2-lull.svg: 1 reading, wind on 99.5% of the map, 0 whirls",
+    "reversal.svg: 0.0% reversing, 0.0% turning, 0.0% steady, 100.0% calm",
+]
+sheet, storm = Sheet("maps/1-storm.svg"), model.Season(rows, "Storm", model.View(56, -4, 64, 4), 600)
+check_arrows(sheet, "pale", storm)
+check_whirls(sheet, storm, printed[0], 1)
+check_ink("maps/1-storm.svg")
+
+# This has what the storm's map lacks: dark arrows, and a harbor's name on the paint between them.
+harbor = {"type": "Point", "coordinates": [59, 1.37]}
+Path("coast.json").write_text(
+    json.dumps({"type": "Feature", "properties": {"name": "Mombasa"}, "geometry": harbor})
+)
+draw(["Winter,0,60,45,10", "Summer,0,60,225,10"], "--size 100 --view 56,-2,64,2 --coast coast.json")
+sheet = Sheet("maps/reversal.svg")
+assert list(sheet.arrows("dark")) and "Mombasa" in sheet.harbors()
+check_ink("maps/reversal.svg")
