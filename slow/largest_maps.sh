@@ -9,3 +9,7 @@ trap 'rm -r "$maps"' EXIT
 "$PROGRAM" "$example/winds.csv" --coast "$example/coast.geojson" -o "$maps" --size 8000 > "$maps/summary"
 grep -q '^1-north-east-monsoon.svg: .* 1 whirl$' "$maps/summary"
 grep -q '^reversal.svg: 70.1% reversing' "$maps/summary"
+
+tests=$(cd "$(dirname "$0")/../test" && pwd)
+cd "$maps"
+PYTHONPATH=$tests python3 -c 'import seams; seams.check_drawn_whole("reversal.svg")'

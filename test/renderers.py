@@ -1,4 +1,4 @@
-"""Draws a saved map with librsvg and with Chromium, each at its default limits."""
+"""Draws a saved map with librsvg and with Chromium, at their default limits unless asked."""
 import os
 import shutil
 from ctypes import CDLL, POINTER, Structure, byref, c_char_p, c_double, c_int, c_void_p, string_at
@@ -36,10 +36,12 @@ class Picture:
         return tuple(self.bgra[at:at + 3][::-1])
 
 
-def librsvg(path, width, height):
+def librsvg(path, width, height, unlimited=False):
     rsvg, cairo = CDLL(find_library("rsvg-2")), CDLL(find_library("cairo"))
     error = POINTER(GError)()
-    handle = pointer_from(rsvg.rsvg_handle_new_from_file, os.fsencode(path), byref(error))
+    file = pointer_from(rsvg.g_file_new_for_path, os.fsencode(path))
+    handle = pointer_from(rsvg.rsvg_handle_new_from_gfile_sync, file, unlimited, None, byref(error))
+    rsvg.g_object_unref(file)
     assert handle, f"librsvg refuses {path}: {error.contents.message.decode()}"
     surface = pointer_from(cairo.cairo_image_surface_create, 0, width, height)
     context = pointer_from(cairo.cairo_create, surface)
@@ -51,7 +53,8 @@ def librsvg(path, width, height):
     return Picture(cairo, surface)
 
 
-def chromium(path, width, height):
+def chromium(path, width, height, unlimited=False):
+    """Chromium has no limit to lift."""
     cairo = CDLL(find_library("cairo"))
     with TemporaryDirectory(ignore_cleanup_errors=True) as folder:
         # Chromium's sandbox doesn't start as root, and these files are our own.
