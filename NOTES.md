@@ -12,6 +12,8 @@ None.
 5. Strokes lie along the wind, and arrows point the way that it blows.
 6. A whirl is marked only where the wind goes all the way round, and the mark turns the same way.
 7. The same files, options and seed give the same maps, and the seed changes only the brushwork.
+8. Each map is one self-contained SVG file, which Chromium and librsvg, at its default limits, draw
+   whole and without seams.
 
 ## Other rules
 - A place is calm if its wind is light in either season.

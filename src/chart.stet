@@ -1,13 +1,13 @@
 // Lays out a sheet in SVG: a title, the painted map in a chart's border, and a key.
-import codec
 import colors { Color }
 import markup
 import vectors { Vec2 }
 import ./globe { Place }
 import ./grid { Grid }
 import ./paint
-import ./png
+import ./tiles
 import ./view { View }
+import ./xml_limits
 
 // The longer side of the map in the sheet's units, whatever its resolution.
 pub const map_side = 1200.0
@@ -92,8 +92,6 @@ pub fn Sheet.svg(self) -> Text {
   extent = @area.extent(map_side).map(length => length.round_to(2))
   left = ((sheet_width - extent.x) / 2.0).round()
   height = (header_height + extent.y + footer_height).ceil()
-  pixels = Url.picture("data:image/png;base64,{codec.base64(png.encode(@picture))}")
-    else panic("that is a PNG")
   paper = paint.paper
   document: Html = """
     <svg xmlns="http://www.w3.org/2000/svg" viewBox="0 0 {sheet_width} {height}">
@@ -105,7 +103,7 @@ pub fn Sheet.svg(self) -> Text {
     <text class="subtitle" y="96" font-size="{fitting_size(@subtitle, 18.0)}">{@subtitle}</text></g>
     <g transform="translate({left} {header_height})">
     <svg width="{extent.x}" height="{extent.y}">
-    <image width="100%" height="100%" preserveAspectRatio="none" href="{pixels}"/>
+    {tiles.cover(@picture, extent)}
     {@marks}
     </svg>
     <rect class="rule" width="{extent.x}" height="{extent.y}"/>
@@ -115,5 +113,5 @@ pub fn Sheet.svg(self) -> Text {
     <g transform="translate({margin} {height - 72.0})">{@key}</g>
     </svg>
     """
-  document.xml() + "\n"
+  xml_limits.with_gaps(document.xml()) + "\n"
 }

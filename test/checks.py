@@ -172,7 +172,7 @@ def check_coasts(sheet, view, coast):
         else:
             outlines["land"] += coordinates
 
-    assert sheet.frame[0].tag == "image", "the paint would hide what's drawn before it"
+    assert sheet.frame[0].get("class") == "paint", "the paint would hide what's drawn before it"
     assert float(sheet.style("veil")["opacity"]) < 0.95, "the strokes show through the land"
     assert sheet.style("land")["fill-rule"] == "evenodd", "a lake is a hole, whichever way it runs"
     for kind, given in outlines.items():

@@ -3,7 +3,9 @@ import base64
 import re
 import struct
 import zlib
+from collections import defaultdict
 from itertools import accumulate
+from math import dist
 from xml.etree import ElementTree
 
 
@@ -52,6 +54,25 @@ def oklab(color):
     )
 
 
+def read_paint(group):
+    """Joins the tiles, which have to agree where they overlap. Returns the width, the height and
+    the rows as a PNG has them."""
+    rows = defaultdict(bytearray)
+    for image in group.iter("image"):
+        left, top, width, height = (int(image.get(name)) for name in ("x", "y", "width", "height"))
+        png = base64.b64decode(image.get("href").removeprefix("data:image/png;base64,"))
+        assert struct.unpack(">II", png[16:24]) == (width, height)
+        lines, stride = zlib.decompress(png[41:-16]), 1 + 3 * width
+        assert len(lines) == height * stride
+        for y in range(height):
+            row, line = rows[top + y], lines[y * stride + 1:(y + 1) * stride]
+            assert len(row) >= 3 * left and line.startswith(row[3 * left:3 * (left + width)])
+            row[3 * left:3 * (left + width)] = line
+    [width] = {len(row) // 3 for row in rows.values()}
+    assert max(rows) == len(rows) - 1
+    return width, len(rows), b"".join(b"\0" + rows[y] for y in range(len(rows)))
+
+
 class Sheet:
     def __init__(self, path):
         self.root = ElementTree.parse(path).getroot()
@@ -63,12 +84,9 @@ class Sheet:
         self.extent = float(self.frame.get("width")), float(self.frame.get("height"))
         self.size = numbers(self.root.get("viewBox"))[2:]
         self.corner = numbers(self.root.find("g[svg]").get("transform"))
-        image = dict(self.frame.find("image").attrib)
-        png = base64.b64decode(image.pop("href").split(",")[1])
-        assert image == {"width": "100%", "height": "100%", "preserveAspectRatio": "none"}
-        self.width, self.height = struct.unpack(">II", png[16:24])
-        self.rows = zlib.decompress(png[41:-16])
-        assert len(self.rows) == self.height * (1 + 3 * self.width)
+        self.width, self.height, self.rows = read_paint(self.frame[0])
+        scale = numbers(self.frame[0].get("transform"))
+        assert dist((scale[0] * self.width, scale[1] * self.height), self.extent) < 1e-6
 
     def point(self, x, y):
         return x / self.extent[0], y / self.extent[1]
