@@ -7,6 +7,7 @@ import ./coast { Feature, Outline }
 import ./flow { Flow }
 import ./globe { Place }
 import ./grid { Grid }
+import ./outlines
 import ./view { View }
 import ./whirls { Spin, Whirl }
 
@@ -29,16 +30,27 @@ fn project(outline: [Place], area: View, turns: F64) -> List<Vec2<F64>> {
   outline.map(place => (area.locate(place) + shift) * extent)
 }
 
+// Outlines are cut this far from the map's corner, where the cut can't be seen.
+const coast_bound = 2.0 * chart.map_side
+
+fn coast_path(given: [Outline], area: View, turns: F64, is_ring: Bool) -> Text {
+  given
+    .map(outline => outlines.clipped(project(outline, area, turns), coast_bound, is_ring))
+    .filter(corners => not corners.is_empty())
+    .map(corners => path_through(corners) + if is_ring { "Z" } else { "" })
+    .join("")
+}
+
 fn land(rings: [Outline], area: View) -> List<Html> {
   turns_in_view(rings.first() else return [], area).map(turns => {
-    path = rings.map(ring => path_through(project(ring, area, turns)) + "Z").join("")
+    path = coast_path(rings, area, turns, is_ring: true)
     "<path class='land' d='{path}'/>\n"
   })
 }
 
 fn shore(outline: Outline, area: View) -> List<Html> {
   turns_in_view(outline, area).map(turns => {
-    path = path_through(project(outline, area, turns))
+    path = coast_path([outline], area, turns, is_ring: false)
     "<path class='shore-halo' d='{path}'/><path class='shore' d='{path}'/>\n"
   })
 }

@@ -1,0 +1,30 @@
+// Cuts a coast's outline down to what a renderer can draw, in the sheet's units.
+import vectors { Vec2 }
+
+pub type Corners = List<Vec2<F64>>
+
+// Leaves out what's beyond a straight edge. `depth` is how far inside it a point is.
+fn cut_at_edge(corners: Corners, is_ring: Bool, depth: fn(Vec2<F64>) -> F64) -> Corners {
+  var kept: Corners = []
+  var previous = (if is_ring { corners.last() } else { corners.first() }) else return []
+  for corner in corners {
+    (before, after) = (depth(previous), depth(corner))
+    if (before < 0.0) != (after < 0.0) {
+      kept.push(previous.mix(corner, before / (before - after)))
+    }
+
+    if after >= 0.0 { kept.push(corner) }
+    previous = corner
+  }
+
+  kept
+}
+
+// In a close view, a continent's far corners overflow librsvg's numbers, and it fills the wrong
+// side of the shore. This keeps the part that's within `bound` of the origin each way.
+pub fn clipped(corners: Corners, bound: F64, is_ring: Bool) -> Corners {
+  var kept = cut_at_edge(corners, is_ring, point => bound + point.x)
+  kept = cut_at_edge(kept, is_ring, point => bound - point.x)
+  kept = cut_at_edge(kept, is_ring, point => bound + point.y)
+  cut_at_edge(kept, is_ring, point => bound - point.y)
+}
