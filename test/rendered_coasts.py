@@ -1,7 +1,8 @@
 #!/usr/bin/env python3
 """Renders coasts that strain a renderer's limits."""
+import json
 import shutil
-from math import dist
+from math import cos, dist, sin, tau
 from pathlib import Path
 
 from checks import draw
@@ -27,3 +28,10 @@ def check_land(view, expected):
 shutil.copy(Path(__file__).resolve().parent.parent / "example/coast.geojson", "coast.json")
 check_land("45.24,-12.782,45.244,-12.78", {(0.5, 0.5): False})
 check_land("38,0,38.004,0.002", {(0.5, 0.5): True})
+
+# A full survey of a continent has about this many corners.
+angles = (tau * step / 1_000_000 for step in range(1_000_001))
+ring = [(round(60 + 10 * cos(angle), 6), round(10 * sin(angle), 6)) for angle in angles]
+lake = [(59, -1), (61, -1), (60, 1), (59, -1)]
+Path("coast.json").write_text(json.dumps({"type": "Polygon", "coordinates": [ring, lake]}))
+check_land("40,-20,80,20", {(0.247, 0.5): False, (0.253, 0.5): True, (0.5, 0.5): False})
