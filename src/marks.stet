@@ -10,6 +10,7 @@ import ./grid { Grid }
 import ./outlines
 import ./view { View }
 import ./whirls { Spin, Whirl }
+import ./xml_limits
 
 fn path_through(points: [Vec2<F64>]) -> Text {
   "M" + points.map(point => "{point.x.round_to(1)} {point.y.round_to(1)}").join("L")
@@ -33,7 +34,7 @@ fn project(outline: [Place], area: View, turns: F64) -> List<Vec2<F64>> {
 // Outlines are cut this far from the map's corner, where the cut can't be seen.
 const coast_bound = 2.0 * chart.map_side
 
-fn coast_path(given: [Outline], area: View, turns: F64, is_ring: Bool) -> Text {
+fn coast_path(given: [Outline], area: View, turns: F64, is_ring: Bool) -> xml_limits.Attribute {
   given
     .map(outline => outlines.clipped(project(outline, area, turns), coast_bound, is_ring))
     .filter(corners => not corners.is_empty())
