@@ -39,6 +39,8 @@ None.
 - A reading of over 250 knots is refused, as a mistake or a marker for missing data.
 - Maps are in Mercator's projection, and end at 85° north and south. To cross the date line, write
   the view's or the readings' longitudes on past 180. A view is at least 0.001° each way.
+- A single polygon or line with more than about 700,000 corners on or near the map loses its finest
+  detail, so that librsvg can read it.
 - A harbor is drawn only if its point is in the view.
 - A CSV file is refused if two columns have the same name, even ones that would be ignored.
 - Seasons' names are compared exactly, apart from spaces of any kind around them.

@@ -34,12 +34,20 @@ fn project(outline: [Place], area: View, turns: F64) -> List<Vec2<F64>> {
 // Outlines are cut this far from the map's corner, where the cut can't be seen.
 const coast_bound = 2.0 * chart.map_side
 
+// A path that's too long for librsvg loses its finest detail, until it fits.
 fn coast_path(given: [Outline], area: View, turns: F64, is_ring: Bool) -> xml_limits.Attribute {
-  given
-    .map(outline => outlines.clipped(project(outline, area, turns), coast_bound, is_ring))
-    .filter(corners => not corners.is_empty())
-    .map(corners => path_through(corners) + if is_ring { "Z" } else { "" })
-    .join("")
+  var parts =
+    given.map(outline => outlines.clipped(project(outline, area, turns), coast_bound, is_ring))
+  var spacing = 0.05
+  loop {
+    path = parts
+      .filter(corners => not corners.is_empty())
+      .map(corners => path_through(corners) + if is_ring { "Z" } else { "" })
+      .join("")
+    if path.size <= xml_limits.max_attribute_bytes { return path }
+    parts = parts.map(corners => outlines.thinned(corners, spacing))
+    spacing *= 2.0
+  }
 }
 
 fn land(rings: [Outline], area: View) -> List<Html> {
@@ -51,7 +59,7 @@ fn land(rings: [Outline], area: View) -> List<Html> {
 
 fn shore(outline: Outline, area: View) -> List<Html> {
   turns_in_view(outline, area).map(turns => {
-    path = coast_path([outline], area, turns, is_ring: false)
+    path = coast_path([copy outline], area, turns, is_ring: false)
     "<path class='shore-halo' d='{path}'/><path class='shore' d='{path}'/>\n"
   })
 }

@@ -28,3 +28,14 @@ pub fn clipped(corners: Corners, bound: F64, is_ring: Bool) -> Corners {
   kept = cut_at_edge(kept, is_ring, point => bound + point.y)
   cut_at_edge(kept, is_ring, point => bound - point.y)
 }
+
+// Leaves out each corner that's within `spacing` of the last one kept, and all of a mere speck.
+pub fn thinned(corners: Corners, spacing: F64) -> Corners {
+  var kept: Corners = []
+  for corner in corners {
+    if kept.last() is some(last) and (corner - last).length() < spacing { continue }
+    kept.push(corner)
+  }
+
+  if kept.size > 1 { kept } else { [] }
+}
