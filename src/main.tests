@@ -232,6 +232,36 @@ test "the view fits every season's readings, with a margin of half the reach" wi
   })
 }
 
+// Draws two seasons that have readings at the same places, and checks all that's printed.
+fn check_fitted(places: [Text], wet_from: Int, size: Int, covered: Str, shares: Str) {
+  rows = places.map(place => "Dry,{place},45,10\nWet,{place},{wet_from},10\n").join("")
+  summary = "{places.size} readings, wind on {covered} of the map, 0 whirls"
+  with_readings(header + rows, () => {
+    expect run_command("winds.csv -o maps --size {size}") == CommandResult {
+      stdout: "1-dry.svg: {summary}\n2-wet.svg: {summary}\nreversal.svg: {shares}\n",
+    }
+  })
+}
+
+const all_reversing = "100.0% reversing, 0.0% turning, 0.0% steady, 0.0% calm"
+
+test "a fitted view crosses the date line" with scenarios {
+  check_fitted(["-17,179", "-17,-179"], 225, 100, "100.0%", all_reversing)
+}
+
+test "a fitted view crosses Greenwich, with longitudes from 0 to 360" with scenarios {
+  check_fitted(["12,350", "4,8"], 225, 100, "37.3%", all_reversing)
+}
+
+test "a fitted view keeps its margin past 360 degrees" with scenarios {
+  check_fitted(["12,348", "4,359"], 225, 100, "53.2%", all_reversing)
+}
+
+test "readings all round the world are fitted as they're written" with scenarios {
+  all_steady = "0.0% reversing, 0.0% turning, 100.0% steady, 0.0% calm"
+  check_fitted(["-15,-170", "10,-100", "10,60", "-15,170"], 45, 200, "2.6%", all_steady)
+}
+
 test "any two of several seasons can be compared" with scenarios {
   with_readings(two_seasons + "Spring,10,60,135,8\nAutumn,10,60,40,4\n", () => {
     unclear =
