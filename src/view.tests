@@ -45,3 +45,46 @@ test "any places have a view, if one of them is clear of the poles" (places: Lis
     expect around(places, each(0.5, 300.0, 10_000.0)) is not none
   }
 }
+
+type Tenths = Int where 0 <= it < 1800
+
+// A longitude in tenths of a degree, written either from 0 to 360 or from -360 to 0.
+fn written(tenths: Int, is_negative: Bool) -> Place {
+  Place { lat: 0.0, lon: F64(tenths % 3600 - if is_negative { 3600 } else { 0 }) / 10.0 }
+}
+
+test "a band under 180 degrees wide is fitted with its whole margin, however it's written" (
+  first: (Tenths, Bool),
+  rest: List<(Tenths, Bool)>,
+) {
+  offsets = [first] + rest
+  (least, most) = (offsets.map(at => at.0).min() else 0, offsets.map(at => at.0).max() else 0)
+  for start in 0..3600 by 123 {
+    places = offsets.map(((offset, is_negative)) => written(start + offset, is_negative))
+    for margin in [0.01, 2.7, 89.9] {
+      fitted = around(places, margin.to_radians() * globe.radius_km) else panic("no view")
+      turns = (fitted.west + margin - F64(start + least) / 10.0) / 360.0
+      expect (turns - turns.round()).abs() < 1e-12
+      expect (fitted.east - fitted.west - F64(most - least) / 10.0 - 2.0 * margin).abs() < 1e-9
+    }
+  }
+}
+
+test "places that are exactly half the world apart are fitted as they're written" {
+  for tenths in -3500..1700 {
+    (west, east) = (F64(tenths) / 10.0, F64(tenths + 1800) / 10.0)
+    expect around([Place { lat: 0.0, lon: east }, Place { lat: 1.0, lon: west }], 0.0)
+      == View { west, south: 0.0, east, north: 1.0 }
+  }
+}
+
+test "a fitted view shows every place within 85 degrees of the equator" (places: List<Place>) {
+  fitted = around(places, each(0.5, 300.0, 10_000.0))
+  for place in places.filter(place => place.lat.abs() <= 85.0) {
+    area = fitted else panic("no view")
+    expect area.south <= place.lat <= area.north
+    expect [-720.0, -360.0, 0.0, 360.0, 720.0].any(
+      shift => area.west <= place.lon + shift <= area.east
+    )
+  }
+}
