@@ -14,6 +14,7 @@ None.
 7. The same files, options and seed give the same maps, and the seed changes only the brushwork.
 8. Each map is one self-contained SVG file, which Chromium and librsvg, at its default limits, draw
    whole and without seams.
+9. A fitted view shows every reading that's within 85° of the equator.
 
 ## Other rules
 - A place is calm if its wind is light in either season.
@@ -35,10 +36,12 @@ None.
 - The reversal map's arrows come in pairs, and a pair is left out if either shaft would run onto a
   calm or a blank. A shaft is checked at 13 points, so it can cross a hairline between two of them.
 - Without `--view`, the maps show every season's readings, with a margin of half the reach, counted
-  in degrees as at the equator.
+  in degrees as at the equator. If they fit in a band of longitude under 180° wide, however they're
+  written, the view is that band with its whole margin. Otherwise it runs from the least longitude
+  as written to the greatest, and its margin stops at ±360 or once round the world.
 - A reading of over 250 knots is refused, as a mistake or a marker for missing data.
-- Maps are in Mercator's projection, and end at 85° north and south. To cross the date line, write
-  the view's or the readings' longitudes on past 180. A view is at least 0.001° each way.
+- Maps are in Mercator's projection, and end at 85° north and south. For `--view` to cross the date
+  line, write its longitudes on past 180. A view is at least 0.001° each way.
 - A single polygon or line with more than about 700,000 corners on or near the map loses its finest
   detail, so that librsvg can read it.
 - A harbor is drawn only if its point is in the view.

@@ -41,15 +41,34 @@ pub View is FromText {
   }
 }
 
+// The west and east ends of the band under 180 degrees wide that holds these longitudes, if there
+// is one. Either end may be past 360.
+fn narrow_band(lons: [F64]) -> (F64, F64)? {
+  // In such a band, each longitude is less than half a turn from any other.
+  least = try lons.min()
+  nearby = lons.map(lon => lon - 360.0 * ((lon - least) / 360.0).round())
+  (west, east) = (try nearby.min(), try nearby.max())
+
+  // Rounding errors mustn't decide which way round to go between opposite places.
+  if (east - west).round_to(10) < 180.0 { (west, east) } else { none }
+}
+
 // The view of these places with a margin around them, as far as the projection goes. Returns none
 // if it could show none of that.
 pub fn around(places: [Place], margin_km: F64) -> View? {
   margin = (margin_km / globe.radius_km).to_degrees()
   lats = places.map(place => F64(place.lat))
   lons = places.map(place => F64(place.lon))
-  (first_lon, last_lon) = (try lons.min(), try lons.max())
   south = max(try lats.min() - margin, -max_lat)
   north = min(try lats.max() + margin, max_lat)
+  if narrow_band(lons) is some((first, last)) and last - first + 2.0 * margin < 360.0 {
+    (west, east) = (first - margin, last + margin)
+    shift = if east > 360.0 { -360.0 } else if west < -360.0 { 360.0 } else { 0.0 }
+    return between(west + shift, south, east + shift, north)
+  }
+
+  // A wider spread is shown as it's written.
+  (first_lon, last_lon) = (try lons.min(), try lons.max())
   (west, east) = (max(first_lon - margin, -360.0), min(last_lon + margin, 360.0))
   if east - west <= 360.0 { return between(west, south, east, north) }
 
