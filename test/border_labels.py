@@ -1,0 +1,35 @@
+#!/usr/bin/env python3
+"""Renders maps with room around the sheet, and checks that no word strays into it."""
+from pathlib import Path
+
+from checks import draw
+from renderers import RENDERERS
+from sheets import Sheet
+
+ROWS = ["Winter,-12.78,45.23,20,10", "Summer,-12.78,45.23,165,10"]
+ROOM = 40
+
+
+def check_on_sheet(view, font):
+    sheet, saved = Sheet("maps/reversal.svg"), Path("maps/reversal.svg").read_text()
+    width, height = (round(side) + 2 * ROOM for side in sheet.size)
+    roomy = saved.replace(sheet.root.get("viewBox"), f"{-ROOM} {-ROOM} {width} {height}", 1)
+    roomy = roomy.replace("<rect ", f'<rect x="{-ROOM}" y="{-ROOM}" ', 1)
+    Path("roomy.svg").write_text(roomy.replace("Georgia", f'"{font}"'))
+    for render in RENDERERS:
+        picture = render("roomy.svg", width, height)
+        beyond = {
+            picture.color(x, y) for y in range(height) for x in range(width)
+            if not (ROOM <= x < width - ROOM and ROOM <= y < height - ROOM)
+        }
+        assert beyond == {sheet.swatches()["Blank"]}, ("off the sheet", render.__name__, view, font)
+
+
+view = "45.228,-12.782,45.232,-12.78"
+assert draw(ROWS, f"--size 100 --view {view}") == [
+    "1-winter.svg: 1 reading, wind on 100.0% of the map, 0 whirls",
+    "2-summer.svg: 1 reading, wind on 100.0% of the map, 0 whirls",
+    "reversal.svg: 100.0% reversing, 0.0% turning, 0.0% steady, 0.0% calm",
+]
+assert "12.7805°S" in [label for _, label in Sheet("maps/reversal.svg").graduations("end")]
+check_on_sheet(view, "Georgia")
