@@ -12,3 +12,40 @@ test "only a long heading is shrunk" {
   expect fitting_size("North-east monsoon", 38.0) == 38.0
   expect fitting_size("a".repeat(100), 38.0) == 20.0
 }
+
+fn number_after(text: Str, before: Str) -> F64 {
+  rest = text.cut_text(before).1 else panic("it isn't there")
+  rest.cut(' ').0.to_float() else panic("not a number")
+}
+
+type Start = Int where 0 <= it < 1700
+
+test "in any view, the border's labels are on the sheet, and clear of each other" (
+  west: Start,
+  south: Start,
+) {
+  (width, height) = (each(0.00101, 0.0019, 0.013, 0.4, 19.0), each(0.00101, 0.0029, 0.09))
+  (lon, lat) = (F64(west) * 0.4001 - 360.0, F64(south) * 0.0999 - 85.0)
+  area = View { west: lon, south: lat, east: lon + width, north: lat + height }
+  picture = grid.filled_by(1, 1, (_, _) => paint.paper)
+  svg = Sheet { title: "A", subtitle: "B", area, picture, marks: [], key: [] }.svg()
+
+  // The groups are the headings, the map, the ticks and the key.
+  groups = svg.split_text("<g transform=").list()[1..]
+  map_left = number_after(groups[1], "translate(")
+  var free_x = 0.0
+  for tick in groups[2..groups.size - 1] {
+    // Figures in the widest common serif fonts take a little under 9 units each.
+    label = tick.cut_text("</text>").0.cut_last('>').1 else panic("no label")
+    room = 8.9 * F64(label.char_count())
+    x = map_left + number_after(tick, "translate(")
+    if tick.contains(`x="-14"`) {
+      expect x - 14.0 - room >= 0.0
+    } else {
+      expect x - room / 2.0 >= free_x
+      free_x = x + room / 2.0
+    }
+  }
+
+  expect 0.0 < free_x <= number_after(svg, `viewBox="0 0 `)
+}

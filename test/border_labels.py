@@ -33,3 +33,16 @@ assert draw(ROWS, f"--size 100 --view {view}") == [
 ]
 assert "12.7805°S" in [label for _, label in Sheet("maps/reversal.svg").graduations("end")]
 check_on_sheet(view, "Georgia")
+
+# The longest labels, a map that's a little narrower than its sheet and the thinnest maps, all in a
+# font that's wider than the one that the maps ask for.
+for view in (
+    "-179.9999,84.8887,-179.9877,84.8898",
+    "-179.9999,10,-179.9988,10.00105",
+    "45,-12.782,45.0019,-12.78",
+    "60,20.1,60.5,20.45",
+    "0,-80.0011,360,-80",
+    "-179.9999,-85,-179.9988,85",
+):
+    draw(ROWS, f"--size 16 --view {view}")
+    check_on_sheet(view, "DejaVu Serif")
