@@ -15,6 +15,7 @@ None.
 8. Each map is one self-contained SVG file, which Chromium and librsvg, at its default limits, draw
    whole and without seams.
 9. A fitted view shows every reading that's within 85° of the equator.
+10. Every label on the border is whole, and arrows, whirls and words can be seen.
 
 ## Other rules
 - A place is calm if its wind is light in either season.
@@ -42,6 +43,7 @@ None.
 - A reading of over 250 knots is refused, as a mistake or a marker for missing data.
 - Maps are in Mercator's projection, and end at 85° north and south. For `--view` to cross the date
   line, write its longitudes on past 180. A view is at least 0.001° each way.
+- In a close view, the sheet is a little wider, to hold the longer latitude labels.
 - A single polygon or line with more than about 700,000 corners on or near the map loses its finest
   detail, so that librsvg can read it.
 - A harbor is drawn only if its point is in the view.

@@ -14,7 +14,6 @@ pub const map_side = 1200.0
 const margin = 70.0
 const header_height = 124.0
 const footer_height = 140.0
-const sheet_width = map_side + 2.0 * margin
 
 // `marks` are placed from the map's top left corner, and `key` from the left of the space below it.
 pub data Sheet {
@@ -54,14 +53,28 @@ fn longitude_label(lon: F64) -> Text {
   degrees_label((lon + 180.0).floor_mod(360.0) - 180.0, "E", "W")
 }
 
+// The room for the longest of these labels, even in a font with wide figures.
+fn label_room(labels: [Text]) -> F64 {
+  9.0 * F64(labels.map(label => label.char_count()).max() else panic("a side has ticks"))
+}
+
+// A close view has long latitude labels, and its sheet widens to hold them. A longitude label is
+// centered on its tick, so the margin is always enough for that.
+fn sheet_width(area: View, extent: Vec2<F64>) -> F64 {
+  beside = 16.0 + label_room(ticks(area.south, area.north).map(latitude_label))
+  max(map_side + 2.0 * margin, (extent.x + 2.0 * beside).ceil())
+}
+
 // Ticks and labels along the bottom and the left. In a narrow view, those that would overlap are
 // left out.
 fn graduations(area: View, extent: Vec2<F64>) -> List<Html> {
   var parts = List<Html>(), free_x = -1.0, free_y = extent.y + 1.0
-  for lon in ticks(area.west, area.east) {
+  lons = ticks(area.west, area.east)
+  spacing = max(80.0, label_room(lons.map(longitude_label)))
+  for lon in lons {
     x = (area.locate(Place { lat: 0.0, lon }).x * extent.x).round_to(1)
     if x < free_x { continue }
-    free_x = x + 80.0
+    free_x = x + spacing
     parts.push("""
       <g transform="translate({x} {extent.y})"><path class="rule" d="M0 0v10"/>
       <text y="27" text-anchor="middle">{longitude_label(lon)}</text></g>
@@ -90,15 +103,16 @@ const style: Html = embed "style.html"
 
 pub fn Sheet.svg(self) -> Text {
   extent = @area.extent(map_side).map(length => length.round_to(2))
-  left = ((sheet_width - extent.x) / 2.0).round()
+  width = sheet_width(@area, extent)
+  left = ((width - extent.x) / 2.0).round()
   height = (header_height + extent.y + footer_height).ceil()
   paper = paint.paper
   document: Html = """
-    <svg xmlns="http://www.w3.org/2000/svg" viewBox="0 0 {sheet_width} {height}">
+    <svg xmlns="http://www.w3.org/2000/svg" viewBox="0 0 {width} {height}">
     <title>{@title}</title>
     {style}
     <rect width="100%" height="100%" fill="rgb({paper.red()},{paper.green()},{paper.blue()})"/>
-    <g transform="translate({sheet_width / 2.0} 0)" text-anchor="middle">
+    <g transform="translate({width / 2.0} 0)" text-anchor="middle">
     <text y="64" font-size="{fitting_size(@title, 38.0)}">{@title}</text>
     <text class="subtitle" y="96" font-size="{fitting_size(@subtitle, 18.0)}">{@subtitle}</text></g>
     <g transform="translate({left} {header_height})">
@@ -110,7 +124,7 @@ pub fn Sheet.svg(self) -> Text {
     <rect class="rule" x="-5" y="-5" width="{extent.x + 10.0}" height="{extent.y + 10.0}" stroke-width="2"/>
     {graduations(@area, extent)}
     </g>
-    <g transform="translate({margin} {height - 72.0})">{@key}</g>
+    <g transform="translate({(width - map_side) / 2.0} {height - 72.0})">{@key}</g>
     </svg>
     """
   xml_limits.with_gaps(document.xml()) + "\n"
