@@ -177,6 +177,102 @@ test "files that use every part of their formats are drawn" with scenarios {
   })
 }
 
+// A harbor, by where it belongs on a map of the view that `draw_harbors` uses, 1200 units by 120.
+data Port { name: Text, x: F64, y: F64 }
+
+fn Port.coordinates(self) -> Text { "{50.0 + @x / 60.0},{1.0 - @y / 60.0}" }
+
+fn Port.warning(self) -> Text {
+  "monsoon: no room for the name of \"{@name}\", the harbor at {@coordinates()}\n"
+}
+
+fn draw_harbors(ports: [Port]) -> CommandResult {
+  features = ports.map(port => {
+    `{"type":"Feature","properties":{"name":"`
+      + port.name
+      + `"},`
+      + `"geometry":{"type":"Point","coordinates":[`
+      + port.coordinates()
+      + "]}}"
+  })
+
+  write_file("coast.json", `{"type":"FeatureCollection","features":[` + features.join(",") + "]}")
+  draw("--coast coast.json --view 50,-1,70,1")
+}
+
+fn harbor_marks(name: Str) -> List<Text> {
+  saved(name).split_text(`<g class="harbor"`).list()[1..].map(rest => "{rest.cut_text("</g>").0}")
+}
+
+fn numbers_between(text: Str, before: Str, after: Str) -> List<F64> {
+  rest = text.cut_text(before).1 else panic("it isn't there")
+  rest.cut_text(after).0.words().map(word => word.to_float() else panic("not a number"))
+}
+
+data Patch { left: F64, top: F64, right: F64, bottom: F64 }
+
+fn Patch.is_clear_of(self, other: Patch) -> Bool {
+  @right <= other.left or other.right <= @left or @bottom <= other.top or other.bottom <= @top
+}
+
+// Where a name's letters may be, by README.md's limit on their width.
+fn Port.letters(self, mark: Str) -> Patch {
+  x = @x + numbers_between(mark, ` x="`, `"`)[0]
+  baseline = @y + numbers_between(mark, ` y="`, `"`)[0]
+  width = 0.7 * 17.0 * F64(@name.char_count())
+  share = if mark.contains(`"end"`) { 1.0 } else if mark.contains(`"middle"`) { 0.5 } else { 0.0 }
+  left = x - share * width
+  Patch { left, top: baseline - 13.0, right: left + width, bottom: baseline + 4.0 }
+}
+
+// Returns the number of names that were left out.
+fn check_harbors(ports: [Port]) -> Size {
+  ran = draw_harbors(ports)
+  drawn = harbor_marks("reversal.svg")
+  expect drawn.size == ports.size
+  expect harbor_marks("1-winter.svg") == drawn and harbor_marks("2-summer.svg") == drawn
+
+  var warnings = ""
+  var taken = ports.map(port => {
+    Patch { left: port.x - 5.0, top: port.y - 5.0, right: port.x + 5.0, bottom: port.y + 5.0 }
+  })
+
+  for at, port in ports {
+    expect numbers_between(drawn[at], "translate(", ")") == [port.x, port.y]
+    expect drawn[at].contains(`<circle r="4"/>`)
+    if not drawn[at].contains(">{port.name}<") {
+      warnings += port.warning()
+      continue
+    }
+
+    letters = port.letters(drawn[at])
+    expect 0.0 <= letters.left and letters.right <= 1200.0
+    expect 0.0 <= letters.top and letters.bottom <= 120.0
+    expect taken.all(patch => letters.is_clear_of(patch))
+    taken.push(letters)
+
+    across = max(letters.left - port.x, port.x - letters.right)
+    gap = max(across, max(letters.top - port.y, port.y - letters.bottom))
+    expect gap <= if drawn[at].contains("leader") { 65.0 } else { 10.0 }
+  }
+
+  expect ran.exit_code == 0 and ran.stderr == warnings
+  warnings.count("\n")
+}
+
+test "every harbor has its dot, and a name that's either clear or reported" (
+  crowd: List<(u8, u8, u8)>,
+) with scenarios {
+  left = each(0, 550, 1100)
+  ports = List.filled_by(crowd.size, at => {
+    (x, y, length) = crowd[at]
+    name = "P{at}" + "a".repeat(length % 12)
+    Port { name, x: F64(left + x % 101), y: F64(y % 121) }
+  })
+
+  with_readings(two_seasons, () => { _ = check_harbors(ports) })
+}
+
 const clockwise = "Winter,2,60,270,9\nWinter,0,62,0,9\nWinter,-2,60,90,9\nWinter,0,58,180,9\n"
 
 const counterclockwise =
