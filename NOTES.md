@@ -16,6 +16,8 @@ None.
    whole and without seams.
 9. A fitted view shows every reading that's within 85° of the equator.
 10. Every label on the border is whole, and arrows, whirls and words can be seen.
+11. Every harbor in view has its dot at its true place. Its name is either on the map and clear of
+    all other names and dots, or reported as left out. Every map of a run places the names alike.
 
 ## Other rules
 - A place is calm if its wind is light in either season.
@@ -46,7 +48,12 @@ None.
 - In a close view, the sheet is a little wider, to hold the longer latitude labels.
 - A single polygon or line with more than about 700,000 corners on or near the map loses its finest
   detail, so that librsvg can read it.
-- A harbor is drawn only if its point is in the view.
+- A harbor is drawn only if its point is in the view. One with no name gets a dot, and no warning.
+- A name goes beside its dot, on the side away from the map's middle if it can. Otherwise it goes up
+  to three lines of text away, on a thin line that crosses no name, and no dot but one that its own
+  overlaps. Names are drawn over everything else, and don't avoid arrows, whirls or shores.
+- In a view of the whole world, a harbor on the edge has a dot on each side, and it's reported only
+  if neither is named.
 - A CSV file is refused if two columns have the same name, even ones that would be ignored.
 - Seasons' names are compared exactly, apart from spaces of any kind around them.
 - A run replaces maps of the same names, one at a time, and leaves other files. It never replaces

@@ -1,4 +1,5 @@
-// Makes the maps. They share one view, one scale of speeds and one sheet of noise.
+// Makes the maps. They share one view, one scale of speeds, one sheet of noise and one layer of
+// harbors, which goes on last so that nothing is drawn over a name.
 import markup
 import unicode
 import vectors { Vec2, Vec3 }
@@ -10,6 +11,7 @@ import ./coast
 import ./field { Field }
 import ./flow { Flow }
 import ./grid { Grid }
+import ./harbors
 import ./key
 import ./marks
 import ./paint
@@ -29,7 +31,7 @@ pub data Plan {
   seed: Int,
 }
 
-pub type Atlas { plan: Plan, top_knots: Int, grain: Texture }
+pub type Atlas { plan: Plan, top_knots: Int, grain: Texture, pub readonly harbors: harbors.Layer }
 
 // What's worked out for a season before any map of it is drawn.
 pub type Study { name: Text, reading_count: Size, winds: Field, flow: Flow, texture: Texture }
@@ -52,7 +54,12 @@ pub fn Atlas.new(plan: Plan, seasons: [Season]) -> Atlas uses nothing {
   claim identical(result.plan, plan)
 
   (width, height) = plan.area.pixels(plan.resolution)
-  Atlas { plan, top_knots: top_of_scale(seasons), grain: strokes.noise(width, height, plan.seed) }
+  Atlas {
+    plan,
+    top_knots: top_of_scale(seasons),
+    grain: strokes.noise(width, height, plan.seed),
+    harbors: harbors.lay_out(plan.coast, plan.area),
+  }
 }
 
 // Where the pixel at `index` is on the globe. Only claims use this.
@@ -140,7 +147,8 @@ pub fn Atlas.season_map(self, study: Study) -> Plate uses nothing {
     picture: paint.speeds(study.winds, study.texture, @top_knots),
     marks: marks.arrows_at(sites, study.flow, @plan.area, :pale)
       + [marks.coasts(@plan.coast, @plan.area)]
-      + found.map(whirl => marks.whirl(whirl, pixel)),
+      + found.map(whirl => marks.whirl(whirl, pixel))
+      + [@harbors.ink],
     key: [
       key.speed_scale(@top_knots),
       key.entry(500.0, key.arrow(:pale), "Arrow", "the wind blows this way"),
@@ -216,7 +224,8 @@ pub fn Atlas.reversal_map(self, first: Study, second: Study) -> Plate uses nothi
     subtitle: "{first.name} (pale arrows) and {second.name} (dark arrows)",
     area: @plan.area,
     picture: paint.classes(changes, weave),
-    marks: @paired_arrows(first, second, changes) + [marks.coasts(@plan.coast, @plan.area)],
+    marks: @paired_arrows(first, second, changes)
+      + [marks.coasts(@plan.coast, @plan.area), @harbors.ink],
     key: key.classes(@plan.calm, @plan.reach),
   }
 

@@ -7,6 +7,7 @@ import ./atlas { Atlas, Plan, Plate }
 import ./blend
 import ./change
 import ./coast
+import ./harbors { Harbor }
 import ./readings { Season }
 import ./view { View }
 
@@ -123,6 +124,12 @@ fn save(options: Options, name: Str, plate: Plate) {
   print_line("{name}: {plate.summary}")
 }
 
+fn warn_left_out(harbor: Harbor) {
+  place = "{harbor.place.lon},{harbor.place.lat}"
+  message = "no room for the name of \"{harbor.name}\", the harbor at {place}"
+  Log.line("monsoon: {system.unquoted_line(message)}")
+}
+
 fn run(options: Options) {
   claim before Atlas.new(plan, _) {
     plan.reach == options.reach
@@ -151,6 +158,7 @@ fn run(options: Options) {
   }
 
   maps = Atlas(plan, seasons)
+  for harbor in maps.harbors.left_out { warn_left_out(harbor) }
 
   // A study is large, so only these two are kept.
   first = maps.study(seasons[first_at])

@@ -260,6 +260,32 @@ fn check_harbors(ports: [Port]) -> Size {
   warnings.count("\n")
 }
 
+test "a lone name near the map's side stays on the map" with scenarios {
+  with_readings(two_seasons, () => {
+    expect check_harbors([Port { name: "P0", x: 31.0, y: 0.0 }]) == 0
+  })
+}
+
+test "where there's no room, the later harbors lose their names" with scenarios {
+  ports = List.filled_by(30, at => Port { name: "Quay {10 + at}", x: 300.0, y: 60.0 })
+  with_readings(two_seasons, () => {
+    named = ports.size - check_harbors(ports)
+    expect 6 <= named < ports.size
+    for at, port in ports {
+      expect saved("reversal.svg").contains(port.name) == (at < named)
+    }
+  })
+}
+
+test "a name that's left out is reported on one line that's safe to print" with scenarios {
+  port = Port { name: `a\n\u001b[2J\u202e` + "b".repeat(100), x: 300.0, y: 60.0 }
+  with_readings(two_seasons, () => {
+    ran = draw_harbors([port])
+    expect ran.exit_code == 0 and ran.stderr.lines().size == 1
+    expect not ran.stderr.trim().char_list().any(c => c.is_unsafe_to_print())
+  })
+}
+
 test "every harbor has its dot, and a name that's either clear or reported" (
   crowd: List<(u8, u8, u8)>,
 ) with scenarios {

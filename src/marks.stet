@@ -31,6 +31,11 @@ fn project(outline: [Place], area: View, turns: F64) -> List<Vec2<F64>> {
   outline.map(place => (area.locate(place) + shift) * extent)
 }
 
+pub fn points_in_view(place: Place, area: View) -> List<Vec2<F64>> {
+  if not (area.south <= place.lat <= area.north) { return [] }
+  turns_in_view([place], area).flat_map(turns => project([place], area, turns))
+}
+
 // Outlines are cut this far from the map's corner, where the cut can't be seen.
 const coast_bound = 2.0 * chart.map_side
 
@@ -64,28 +69,6 @@ fn shore(outline: Outline, area: View) -> List<Html> {
   })
 }
 
-// The name goes on the side away from the map's middle, which around an ocean is the land, unless
-// it would run off the map there.
-fn harbor(name: Str, place: Place, area: View) -> List<Html> {
-  if not (area.south <= place.lat <= area.north) { return [] }
-
-  Vec2 { x: width, y: height } = area.extent(chart.map_side)
-  room = 12.0 + 9.0 * F64(name.char_count())
-  turns_in_view([place], area).map(turns => {
-    point = project([place], area, turns)[0]
-    is_left = if point.x < width / 2.0 { point.x > room } else { point.x > width - room }
-    (offset, anchor) = if is_left { (-9, "end") } else { (9, "start") }
-
-    // At the top or the bottom of the map, the name moves in far enough for its letters to fit.
-    baseline = max(min(point.y - 2.0, height - 5.0), 15.0)
-    drop = (baseline - point.y).round_to(1)
-    """
-      <g class="harbor" transform="translate({point.x.round_to(1)} {point.y.round_to(1)})">
-      <circle r="4"/><text x="{offset}" y="{drop}" text-anchor="{anchor}">{name}</text></g>
-      """
-  })
-}
-
 // The land is a veil that the strokes show through, since the wind doesn't stop at the shore.
 pub fn coasts(features: [Feature], area: View) -> Html {
   var veil = List<Html>(), ink = List<Html>()
@@ -93,7 +76,7 @@ pub fn coasts(features: [Feature], area: View) -> Html {
     match feature {
       :land(rings) => veil.append(land(rings, area))
       :shore(outline) => ink.append(shore(outline, area))
-      :harbor(name, place) => ink.append(harbor(name, place, area))
+      :harbor(_, _) => {}  // These have a layer of their own.
     }
   }
 

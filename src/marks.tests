@@ -11,40 +11,6 @@ test "a coast is drawn where it lies, however its longitudes are written" {
   expect drawn(:land([outline])).count("class='land' d='M900 0L1200 60Z'") == 1
 }
 
-test "a harbor is named only if it's in view" {
-  expect drawn(:harbor("A & B", Place { lat: 0.0, lon: 175.0 })).contains(">A &amp; B</text>")
-  expect not drawn(:harbor("Lamu", Place { lat: 0.0, lon: 41.0 })).contains("Lamu")
-}
-
-test "a harbor just south of the map isn't named on it" {
-  expect not drawn(:harbor("Kilwa", Place { lat: -1.1, lon: 175.0 })).contains("Kilwa")
-}
-
-test "a harbor at the top of the map has its name below it" {
-  expect drawn(:harbor("Basra", Place { lat: 1.0, lon: 175.0 })).contains(`y="15"`)
-}
-
-fn number_between(text: Str, before: Str, after: Str) -> F64? {
-  (try text.cut_text(before).1).cut_text(after).0.to_float()
-}
-
-test "on every side, a harbor is drawn just if it's in view, and its letters aren't cut off" {
-  for twentieths in -24..=24 {
-    for lon in [169.9, 170.0, 180.0, 190.0, 190.1] {
-      lat = F64(twentieths) / 20.0
-      svg = drawn(:harbor("Tanga", Place { lat, lon }))
-      expect svg.contains("Tanga") == (lat.abs() <= 1.0 and 170.0 <= lon <= 190.0)
-      if not svg.contains("Tanga") { continue }
-
-      dot = number_between(svg, "translate({(lon - 170.0) * 60.0} ", ")") else panic("no dot")
-      baseline = dot + (number_between(svg, ` y="`, `"`) else panic("no name"))
-
-      // The map is 120 high. Letters go 13 above their baseline, and 4 below.
-      expect 13.0 <= baseline <= 116.0
-    }
-  }
-}
-
 test "a north wind's arrow has its head at the bottom" {
   square = View { west: 0.0, south: -0.1, east: 0.2, north: 0.1 }
   north_wind = Flow(samples.square(24, (_, _) => vec2(0.0, -9.0)))

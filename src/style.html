@@ -9,6 +9,8 @@ text { fill: #2b2a33 }
 .shore-halo { fill: none; stroke: #f6f0e2; stroke-width: 3.6 }
 .harbor circle { fill: #2b2a33; stroke: #fffaf0; stroke-width: 1.5 }
 .harbor text { font-size: 17px; font-style: italic; stroke: #efe4c9; stroke-width: 3.5; paint-order: stroke }
+.leader { stroke: #2b2a33; stroke-width: 1 }
+.leader-halo { stroke: #efe4c9; stroke-width: 2.6 }
 .whirl { fill: none; stroke: #ffd166; stroke-width: 2.6 }
 .arrow { fill: none; stroke-width: 1.8 }
 .shadow { stroke: #1d1a2e; stroke-width: 4; stroke-opacity: 0.28 }

@@ -1,5 +1,6 @@
 #!/usr/bin/env python3
 """Runs the built program when its printed lines can't be delivered."""
+import json
 import os
 from pathlib import Path
 from subprocess import PIPE, run
@@ -24,3 +25,12 @@ if os.path.exists("/dev/full"):
     with open("/dev/full", "w") as full:
         ending = draw("full", full)
     assert ending == (3, "monsoon: standard output: the disk is full\n"), ending
+
+# Nor does it matter if nobody reads that a harbor's name was left out.
+harbor = {"type": "Point", "coordinates": [60, 10]}
+Path("coast.json").write_text(
+    json.dumps({"type": "Feature", "properties": {"name": "a" * 200}, "geometry": harbor})
+)
+command = [os.environ["PROGRAM"], *"winds.csv --size 16 --out unheard --coast coast.json".split()]
+assert run(command, stdout=writer, stderr=writer).returncode == 0
+assert len(os.listdir("unheard")) == 3
