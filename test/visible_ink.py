@@ -10,7 +10,7 @@ from statistics import mean
 import model
 from checks import check_arrows, check_whirls, draw
 from renderers import RENDERERS
-from sheets import Sheet, outlines, texts
+from sheets import Sheet, numbers, outlines, texts
 
 # At this zoom, the thinnest mark covers whole pixels.
 ZOOM = 2
@@ -50,6 +50,19 @@ def check_whirls_show(sheet, picture):
         assert gold > 0.7, ("a whirl doesn't show", sheet.title)
 
 
+def check_leaders_show(sheet, picture):
+    """Each is a dark line that stands out from its ground, and ends at its harbor's name."""
+    for harbor in sheet.frame.findall("g/path[@class='leader']/.."):
+        [[_, end]] = outlines(harbor.find("path[@class='leader']"))
+        [(_, _, name_x, baseline)] = texts(harbor.find("text"))
+        assert dist(end, (name_x, baseline - 5)) <= 11
+        x, y = sheet.on_sheet(sheet.point(*numbers(harbor.get("transform"))))
+        steps = (-1, -0.5, 0, 0.5, 1)
+        near = [(x + 0.7 * end[0] + a, y + 0.7 * end[1] + b) for a in steps for b in steps]
+        darkest, *_, lightest = sorted((color_at(picture, *at) for at in near), key=luminance)
+        assert contrast(lightest, darkest) >= 4.5, ("a leader doesn't show", sheet.title)
+
+
 def check_words_show(sheet, picture, wordless):
     """Each text has dark letters on a light ground, in a box that it would fill in any font."""
     for text, anchor, x, y in texts(sheet.root):
@@ -75,6 +88,7 @@ def check_ink(path):
         picture = render(path, *size)
         check_arrows_show(sheet, picture)
         check_whirls_show(sheet, picture)
+        check_leaders_show(sheet, picture)
         check_words_show(sheet, picture, render("wordless.svg", *size))
 
 
@@ -98,4 +112,13 @@ Path("coast.json").write_text(
 draw(["Winter,0,60,45,10", "Summer,0,60,225,10"], "--size 100 --view 56,-2,64,2 --coast coast.json")
 sheet = Sheet("maps/reversal.svg")
 assert list(sheet.arrows("dark")) and "Mombasa" in sheet.harbors()
+check_ink("maps/reversal.svg")
+
+# Where harbors crowd, some names are on leaders. In a calm, there are no arrows for them to hide.
+harbors = {"type": "MultiPoint", "coordinates": [[59, 0]] * 6}
+Path("coast.json").write_text(
+    json.dumps({"type": "Feature", "properties": {"name": "Lamu"}, "geometry": harbors})
+)
+draw(["Winter,0,60,45,1", "Summer,0,60,225,1"], "--size 100 --view 56,-1,64,1 --coast coast.json")
+assert Sheet("maps/reversal.svg").frame.findall("g/path[@class='leader']")
 check_ink("maps/reversal.svg")
