@@ -114,6 +114,10 @@ fn Atlas.arrow_sites(self) -> List<Vec2<F64>> {
 
 pub fn Atlas.season_map(self, study: Study) -> Plate uses nothing {
   claim before Sheet.svg(drawn) {
+    drawn.marks.last() is some(top) and identical(top, @harbors.ink)
+  }
+
+  claim before Sheet.svg(drawn) {
     drawn.picture.cells.size == study.winds.cells.size and every index, cell in study.winds.cells {
       if cell is none { drawn.picture.cells[index] == paint.paper }
     }
@@ -200,6 +204,10 @@ fn shares(changes: Grid<Change?>) -> Text {
 }
 
 pub fn Atlas.reversal_map(self, first: Study, second: Study) -> Plate uses nothing {
+  claim before Sheet.svg(drawn) {
+    drawn.marks.last() is some(top) and identical(top, @harbors.ink)
+  }
+
   claim before Sheet.svg(drawn) {
     drawn.picture.cells.size == first.winds.cells.size
       and drawn.picture.cells.size == second.winds.cells.size

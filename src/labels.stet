@@ -24,6 +24,22 @@ const leader_ends = [12, -12, 24, -24, 40, -40]
   .filter(end => end.x.abs() + end.y.abs() >= 24)
   .sorted_by(end => end.x * end.x + end.y * end.y)
 
+// The claims have their own terms, so that a slip in `overlaps` or `holds` can't hide in them.
+spec fn are_apart(a: Rect, b: Rect) -> Bool {
+  a.right <= b.left or b.right <= a.left or a.bottom <= b.top or b.bottom <= a.top
+}
+
+spec fn is_clear_of(room: Rect, dot: Point) -> Bool {
+  not (room.left - 6 < dot.x < room.right + 6 and room.top - 6 < dot.y < room.bottom + 6)
+}
+
+spec fn fits(room: Rect, width: Int, map: Rect) -> Bool {
+  map.left <= room.left
+    and room.left + width <= room.right <= map.right
+    and map.top <= room.top
+    and room.top + 20 <= room.bottom <= map.bottom
+}
+
 fn Rect.overlaps(self, other: Rect) -> Bool {
   @left < other.right and other.left < @right and @top < other.bottom and other.top < @bottom
 }
@@ -68,6 +84,10 @@ fn stacked_on(point: Point, side: Int, width: Size, map: Rect) -> Rect {
 // Where a name might go, best first. The better side is the one away from the map's middle, which
 // around an ocean is the land.
 fn choices(dot: Point, width: Size, map: Rect) -> List<Label> {
+  claim every label in result {
+    label.room.right == label.room.left + width and label.room.bottom == label.room.top + height
+  }
+
   outward = if 2 * dot.x < map.left + map.right { -1 } else { 1 }
   var found = List<Label>()
   for side in [outward, -outward] {
@@ -103,6 +123,10 @@ fn find_room(
   taken: [Rect],
   leaders: [(Point, Point)],
 ) -> Label? {
+  claim if result is some(label) {
+    fits(label.room, width, map) and every other in taken { are_apart(label.room, other) }
+  }
+
   // With thousands of dots, it's much quicker to try each choice against just the near ones.
   vicinity = around(dot, max_leader + width, max_leader + height)
   near = taken.filter(other => other.overlaps(vicinity))
@@ -127,9 +151,34 @@ fn find_room(
 // Returns each site's label, or none if it has no name or there's no room. Earlier sites choose
 // first, and every dot is kept clear, even one that comes later.
 pub fn place(sites: [Site], map: Rect) -> List<Label?> {
+  claim result.size == sites.size
+  claim every at, found in result {
+    if found is some(label) {
+      sites[at].width is some(width)
+        and fits(label.room, width, map)
+        and every site in sites { is_clear_of(label.room, site.dot) }
+    }
+  }
+
+  claim every at in 0..result.size {
+    every earlier in 0..at {
+      if result[at] is some(a) and result[earlier] is some(b) { are_apart(a.room, b.room) }
+    }
+  }
+
   var taken = sites.map(site => around(site.dot, dot_radius, dot_radius))
   var leaders = List<(Point, Point)>(), placed = List<Label?>()
   for site in sites {
+    invariant every done in placed {
+      if done is some(label) { taken.has(label.room) }
+    }
+
+    invariant every at in 0..placed.size {
+      every earlier in 0..at {
+        if placed[at] is some(a) and placed[earlier] is some(b) { are_apart(a.room, b.room) }
+      }
+    }
+
     found = if site.width is some(width) {
       find_room(site.dot, width, map, taken, leaders)
     } else {
