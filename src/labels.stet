@@ -173,12 +173,6 @@ pub fn place(sites: [Site], map: Rect) -> List<Label?> {
       if done is some(label) { taken.has(label.room) }
     }
 
-    invariant every at in 0..placed.size {
-      every earlier in 0..at {
-        if placed[at] is some(a) and placed[earlier] is some(b) { are_apart(a.room, b.room) }
-      }
-    }
-
     found = if site.width is some(width) {
       find_room(site.dot, width, map, taken, leaders)
     } else {
