@@ -12,7 +12,8 @@ from sheets import Sheet
 
 def as_png(sheet):
     def chunk(kind, body):
-        return struct.pack(">I", len(body)) + kind + body + struct.pack(">I", zlib.crc32(kind + body))
+        checksum = struct.pack(">I", zlib.crc32(kind + body))
+        return struct.pack(">I", len(body)) + kind + body + checksum
 
     header = struct.pack(">IIBBBBB", sheet.width, sheet.height, 8, 2, 0, 0, 0)
     chunks = (b"IHDR", header), (b"IDAT", zlib.compress(sheet.rows, 0)), (b"IEND", b"")
@@ -41,6 +42,18 @@ def windows(sheet):
     yield (left + width / 3, top, 60 / close, height), close, 2
 
 
+def flaws(shown, expected, tolerance):
+    """Each pixel that's off, and by how much. A renderer samples pictures of different sizes at
+    slightly different points, so a sharp edge, as between classes, may move a third of a pixel."""
+    stride = 4 * expected.width
+    for at, (a, b) in enumerate(zip(shown.bgra, expected.bgra, strict=True)):
+        if abs(a - b) > tolerance:
+            near = (at, at - 4, at + 4, at - stride, at + stride)
+            edge = [expected.bgra[i] for i in near if 0 <= i < len(expected.bgra)]
+            if abs(a - b) > (max(edge) - min(edge)) / 3:
+                yield at % stride // 4, at // stride, abs(a - b)
+
+
 def check_drawn_whole(path):
     sheet, saved = Sheet(path), Path(path).read_text()
     single = with_single_picture(sheet)
@@ -51,6 +64,7 @@ def check_drawn_whole(path):
         single.set("viewBox", view_box)
         ElementTree(single).write("single.svg")
         for render in RENDERERS:
-            shown, expected = render("saved.svg", *size), render("single.svg", *size, unlimited=True)
-            error = max(abs(a - b) for a, b in zip(shown.bgra, expected.bgra))
-            assert error <= tolerance, (path, render.__name__, view_box, error)
+            shown = render("saved.svg", *size)
+            expected = render("single.svg", *size, unlimited=True)
+            flaw = next(flaws(shown, expected, tolerance), None)
+            assert flaw is None, (path, render.__name__, view_box, flaw)
