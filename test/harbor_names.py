@@ -53,7 +53,11 @@ def check_named(rows, features, options):
 
 def as_features(harbors):
     return [
-        {"type": "Feature", "properties": {"name": name}, "geometry": {"type": "Point", "coordinates": at}}
+        {
+            "type": "Feature",
+            "properties": {"name": name},
+            "geometry": {"type": "Point", "coordinates": at},
+        }
         for name, at in harbors.items()
     ]
 

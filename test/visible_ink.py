@@ -99,7 +99,8 @@ assert printed == [
     "2-lull.svg: 1 reading, wind on 99.5% of the map, 0 whirls",
     "reversal.svg: 0.0% reversing, 0.0% turning, 0.0% steady, 100.0% calm",
 ]
-sheet, storm = Sheet("maps/1-storm.svg"), model.Season(rows, "Storm", model.View(56, -4, 64, 4), 600)
+sheet = Sheet("maps/1-storm.svg")
+storm = model.Season(rows, "Storm", model.View(56, -4, 64, 4), 600)
 check_arrows(sheet, "pale", storm)
 check_whirls(sheet, storm, printed[0], 1)
 check_ink("maps/1-storm.svg")
