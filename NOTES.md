@@ -1,7 +1,10 @@
 # Notes
 
 ## Open questions
-None.
+- Is a shore that's given as a line "land's edge", for leaving out arrows? It's taken not to be: a
+  line veils nothing, so an arrow across one keeps its head, and stays.
+- May a leg just touch land or a shore line, as when a stop's coordinates are on the very edge? It's
+  refused, which also keeps a dhow from slipping between two polygons that share an edge.
 
 ## What must always hold
 1. Winds are blended as vectors: readings on either side of north never average to south.
@@ -18,6 +21,12 @@ None.
 10. Every label on the border is whole, and arrows, whirls and words can be seen.
 11. Every harbor in view has its dot at its true place. Its name is either on the map and clear of
     all other names and dots, or reported as left out. Every map of a run places the names alike.
+12. A dhow never sails a step that's blank, calm or into a headwind, nor over land outside a harbor's
+    30 km. Only voyages that arrive are drawn.
+13. A voyage's results never depend on `--size`, `--view`, `--seed` or other voyages.
+14. Voyages never change the view, the paint, the harbors, the maps' printed lines or the reversal map.
+15. No wind arrow's shaft crosses land's edge, a lake's included. On the reversal map, such an
+    arrow's partner is left out too.
 
 ## Other rules
 - A place is calm if its wind is light in either season.
@@ -58,3 +67,13 @@ None.
 - Seasons' names are compared exactly, apart from spaces of any kind around them.
 - A run replaces maps of the same names, one at a time, and leaves other files. It never replaces
   one of its inputs.
+- A refusal counts rows as a spreadsheet does, so the header is row 1. A row of empty cells is skipped.
+- A stop with only one of a latitude and a longitude is refused, and so is one with no voyage's name.
+- A harbor's 30 km are measured along the leg that starts or ends there, and don't carry over to the
+  next leg. A stop that's given by a harbor's coordinates has none.
+- It's the angle between the wind and the bow that's rounded, not each bearing. A half rounds up.
+- In the printed results, a control character or a direction mark in a name is shown as U+FFFD.
+- A voyage that arrives only on the way home has its days counted from its last stop.
+- Routes lie over the land, and under whirls and the arrows at sea, so that they hide neither.
+- A voyage's number goes where it hides least: on the part of its line that's in view, or else a
+  little way off, on a thin line. In a crowd, numbers can overlap each other or a harbor's name.
