@@ -13,6 +13,7 @@ import ./flow { Flow }
 import ./grid { Grid }
 import ./harbors
 import ./key
+import ./land { Land }
 import ./marks
 import ./paint
 import ./readings { Reading, Season }
@@ -31,7 +32,13 @@ pub data Plan {
   seed: Int,
 }
 
-pub type Atlas { plan: Plan, top_knots: Int, grain: Texture, pub readonly harbors: harbors.Layer }
+pub type Atlas {
+  plan: Plan,
+  top_knots: Int,
+  grain: Texture,
+  land: Land,
+  pub readonly harbors: harbors.Layer,
+}
 
 // What's worked out for a season before any map of it is drawn.
 pub type Study { name: Text, reading_count: Size, winds: Field, flow: Flow, texture: Texture }
@@ -58,6 +65,7 @@ pub fn Atlas.new(plan: Plan, seasons: [Season]) -> Atlas uses nothing {
     plan,
     top_knots: top_of_scale(seasons),
     grain: strokes.noise(width, height, plan.seed),
+    land: Land(plan.coast),
     harbors: harbors.lay_out(plan.coast, plan.area),
   }
 }
@@ -128,7 +136,7 @@ pub fn Atlas.season_map(self, study: Study) -> Plate uses nothing {
     identical(winds, study.winds) and identical(texture, study.texture)
   }
 
-  claim before marks.arrows_at(_, flow, _, _) { identical(flow, study.flow) }
+  claim before marks.arrows_at(_, flow, _, _, _) { identical(flow, study.flow) }
   claim before whirls.find(winds, _) { identical(winds, study.winds) }
 
   // The paint and its key have the one scale that all seasons share.
@@ -149,7 +157,7 @@ pub fn Atlas.season_map(self, study: Study) -> Plate uses nothing {
     subtitle: "Each stroke follows the wind, filled in from {source}",
     area: @plan.area,
     picture: paint.speeds(study.winds, study.texture, @top_knots),
-    marks: marks.arrows_at(sites, study.flow, @plan.area, :pale)
+    marks: marks.arrows_at(sites, study.flow, @plan.area, @land, :pale)
       + [marks.coasts(@plan.coast, @plan.area)]
       + found.map(whirl => marks.whirl(whirl, pixel))
       + [@harbors.ink],
@@ -185,8 +193,8 @@ fn Atlas.paired_arrows(self, first: Study, second: Study, changes: Grid<Change?>
     index = changes.index_under(site / pixel) else continue
     heading = first.winds.cells[index]?.wind.on_map().normalize() else continue
     aside = heading.perpendicular() * 8.0
-    pale = marks.arrow_through(site + aside, first.flow, @plan.area) else continue
-    dark = marks.arrow_through(site - aside, second.flow, @plan.area) else continue
+    pale = marks.arrow_through(site + aside, first.flow, @plan.area, @land) else continue
+    dark = marks.arrow_through(site - aside, second.flow, @plan.area, @land) else continue
     if (pale + [site] + dark).all(point => has_directions(changes, point / pixel)) {
       drawn += [marks.arrow(dark, :dark), marks.arrow(pale, :pale)]
     }

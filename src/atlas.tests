@@ -1,4 +1,5 @@
 import ./readings { Reading }
+import ./samples
 
 test "a season's file is named by its number and its words" {
   expect season_file(1, "North-east monsoon (Jan.)") == "1-north-east-monsoon-jan.svg"
@@ -100,6 +101,38 @@ test "no arrow strays into a calm" {
   winter = [reading_at(3.0, 2.0, 45.0, 15.0), reading_at(3.0, 9.0, 45.0, 15.0)]
   summer = [reading_at(1.0, 3.0, 225.0, 9.0), reading_at(5.0, 8.0, 225.0, 1.0)]
   expect check_pairs(winter, summer) > 30
+}
+
+// The shafts on a season's map, and the reversal map's pale and dark ones. A degree is 100 units.
+fn shafts_by_coast(features: List<coast.Feature>) -> [List<arrows.Arrow>; 3] {
+  area = View { west: 54.0, south: 9.0, east: 66.0, north: 11.0 }
+  seasons = [season_of(90, 10.0), season_of(20, 10.0)]
+  plan = Plan { area, coast: features, resolution: 16, reach: 900.0, calm: 3.0, seed: 1 }
+  maps = Atlas(plan, seasons)
+  (first, second) = (maps.study(seasons[0]), maps.study(seasons[1]))
+  reversal = maps.reversal_map(first, second)
+  [shafts(maps.season_map(first), :pale), shafts(reversal, :pale), shafts(reversal, :dark)]
+}
+
+fn spans(shaft: arrows.Arrow, edges: [F64]) -> Bool {
+  edges.any(x => shaft.any(point => point.x < x) and shaft.any(point => point.x > x))
+}
+
+test "just the arrows that cross land's edge are left out, and their partners" {
+  // The first is a bar that lies between two of a shaft's points, and the second has arrows on it.
+  edges = each([255.2, 255.3], [255.2, 670.25])
+  strip = samples.block(54.0 + edges[0] / 100.0, 0.0, 54.0 + edges[1] / 100.0, 20.0)
+  [single, pale, dark] = shafts_by_coast([])
+  [single_kept, pale_kept, dark_kept] = shafts_by_coast([:land([strip])])
+  expect single_kept == single.filter(shaft => not spans(shaft, edges))
+
+  whole = List
+    .filled_by(pale.size, at => at)
+    .filter(at => not spans(pale[at], edges) and not spans(dark[at], edges))
+  expect pale_kept == whole.map(at => pale[at]) and dark_kept == whole.map(at => dark[at])
+  expect single_kept.size < single.size
+    and whole.size < dark.count(shaft => not spans(shaft, edges))
+  expect shafts_by_coast([:shore(strip)]) == [single, pale, dark]
 }
 
 // A reading in or near the view that `check_pairs` draws, at a speed that may be calm.

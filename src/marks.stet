@@ -7,6 +7,7 @@ import ./coast { Feature, Outline }
 import ./flow { Flow }
 import ./globe { Place }
 import ./grid { Grid }
+import ./land { Land }
 import ./outlines
 import ./view { View }
 import ./whirls { Spin, Whirl }
@@ -29,6 +30,10 @@ fn project(outline: [Place], area: View, turns: F64) -> List<Vec2<F64>> {
   extent = area.extent(chart.map_side)
   shift = vec2(360.0 * turns / (area.east - area.west), 0.0)
   outline.map(place => (area.locate(place) + shift) * extent)
+}
+
+fn place_under(point: Vec2<F64>, area: View) -> Place {
+  area.place_at(point / area.extent(chart.map_side))
 }
 
 pub fn points_in_view(place: Place, area: View) -> List<Vec2<F64>> {
@@ -55,7 +60,7 @@ fn coast_path(given: [Outline], area: View, turns: F64, is_ring: Bool) -> xml_li
   }
 }
 
-fn land(rings: [Outline], area: View) -> List<Html> {
+fn polygon(rings: [Outline], area: View) -> List<Html> {
   turns_in_view(rings.first() else return [], area).map(turns => {
     path = coast_path(rings, area, turns, is_ring: true)
     "<path class='land' d='{path}'/>\n"
@@ -74,7 +79,7 @@ pub fn coasts(features: [Feature], area: View) -> Html {
   var veil = List<Html>(), ink = List<Html>()
   for feature in features {
     match feature {
-      :land(rings) => veil.append(land(rings, area))
+      :land(rings) => veil.append(polygon(rings, area))
       :shore(outline) => ink.append(shore(outline, area))
       :harbor(_, _) => {}  // These have a layer of their own.
     }
@@ -124,13 +129,15 @@ pub fn arrow(points: Arrow, ink: Ink) -> Html {
   "{shadow}<path class='arrow {ink.name}' d='{path}'/>\n"
 }
 
-// The arrow whose middle is at `site`, if there's room for one.
-pub fn arrow_through(site: Vec2<F64>, flow: Flow, area: View) -> Arrow? {
+// The arrow whose middle is at `site`, if there's room for one. There isn't across land's edge,
+// where the veil would cut it in two.
+pub fn arrow_through(site: Vec2<F64>, flow: Flow, area: View, ground: Land) -> Arrow? {
   pixel = pixel_size(flow.headings, area)
   points = try arrows.through(flow, site / pixel, arrow_length / pixel.x)
-  points.map(point => point * pixel)
+  shaft = points.map(point => point * pixel)
+  if ground.edge_meets(shaft.map(point => place_under(point, area))) { none } else { shaft }
 }
 
-pub fn arrows_at(sites: [Vec2<F64>], flow: Flow, area: View, ink: Ink) -> List<Html> {
-  sites.filter_map(site => arrow(try arrow_through(site, flow, area), ink))
+pub fn arrows_at(sites: [Vec2<F64>], flow: Flow, area: View, ground: Land, ink: Ink) -> List<Html> {
+  sites.filter_map(site => arrow(try arrow_through(site, flow, area, ground), ink))
 }

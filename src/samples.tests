@@ -1,7 +1,8 @@
-// Made-up wind fields for tests.
+// Made-up wind fields and outlines for tests.
 import vectors { Vec2 }
 import ./blend { Estimate }
 import ./field { Field }
+import ./globe { Place }
 import ./grid
 import ./wind { Wind }
 
@@ -14,4 +15,14 @@ pub fn square(side: Size, knots_at: pure fn(F64, F64) -> Vec2<F64>?) -> Field {
     air = Wind { east: wind.to_units(knots.x), north: wind.to_units(knots.y) }
     Estimate { wind: air, support: 1.0 }
   })
+}
+
+// Each corner is a longitude and a latitude, as in GeoJSON.
+pub fn line(corners: [(F64, F64)]) -> List<Place> {
+  corners.map(((lon, lat)) => Place { lat, lon })
+}
+
+// Its west side is the one that closes the ring.
+pub fn block(west: F64, south: F64, east: F64, north: F64) -> List<Place> {
+  line([(west, south), (east, south), (east, north), (west, north)])
 }

@@ -78,7 +78,7 @@ pub fn around(places: [Place], margin_km: F64) -> View? {
 }
 
 // The distance up the chart from the equator, in degrees of longitude.
-fn northing(lat: F64) -> F64 { lat.to_radians().tan().asinh().to_degrees() }
+pub fn northing(lat: F64) -> F64 { lat.to_radians().tan().asinh().to_degrees() }
 
 // The view's width and height when the longer of them is `long_side`.
 pub fn View.extent(self, long_side: F64) -> Vec2<F64> {
