@@ -4,6 +4,7 @@ import ./blend { Estimate }
 import ./field { Field }
 import ./globe { Place }
 import ./grid
+import ./legs { Leg }
 import ./wind { Wind }
 
 // A square field. `knots_at` is given how far east and north of the middle a pixel is, and returns
@@ -25,4 +26,9 @@ pub fn line(corners: [(F64, F64)]) -> List<Place> {
 // Its west side is the one that closes the ring.
 pub fn block(west: F64, south: F64, east: F64, north: F64) -> List<Place> {
   line([(west, south), (east, south), (east, north), (west, north)])
+}
+
+pub fn leg(from: (F64, F64), to: (F64, F64)) -> Leg {
+  ends = line([from, to])
+  Leg(ends[0], ends[1]) catch _ { panic("there's a course between them") }
 }
