@@ -8,20 +8,23 @@ import ./blend
 import ./change
 import ./coast
 import ./harbors { Harbor }
+import ./logbook
 import ./readings { Season }
 import ./view { View }
+import ./voyages { Voyage }
 
 // Paints each season's winds as flowing strokes, and a map of where they reverse.
 data Options {
-  readings: cli.File,            // a CSV file with the columns season, lat, lon, from and knots
-  out: cli.File,                 // the folder to save the maps in
-  coast: cli.File?,              // a GeoJSON file of land, shores and named harbors
-  view: View?,                   // the maps' edges in degrees, which otherwise fit the readings
+  readings: cli.File,  // a CSV file with the columns season, lat, lon, from and knots
+  out: cli.File,  // the folder to save the maps in
+  coast: cli.File?,  // a GeoJSON file of land, shores and named harbors
+  voyages: cli.File?,  // a CSV file of stops, with the columns voyage, harbor, lat and lon
+  view: View?,  // the maps' edges in degrees, which otherwise fit the readings
   reach: blend.ReachKm = 600.0,  // leave blank what's farther than this from every reading
   calm: change.CalmKnots = 3.0,  // a wind slower than this is calm
-  compare: List<Text>,           // give this twice, to choose two seasons from more
+  compare: List<Text>,  // give this twice, to choose two seasons from more
   size: view.Resolution = 1500,  // pixels along a map's longer side
-  seed: Int = 1,                 // chooses the noise that's smeared
+  seed: Int = 1,  // chooses the noise that's smeared
 }
 
 Options is cli.Cli {
@@ -58,6 +61,16 @@ fn read_coast(file: cli.File) -> List<coast.Feature> {
   coast.parse(text) catch e { fail Failure.bad_input("{file.text()}: {e}") }
 }
 
+fn read_voyages(file: cli.File, features: [coast.Feature]) -> List<Voyage> {
+  text = read_text(file)
+  found = voyages.parse(text, features) catch e { fail Failure.bad_input("{file.text()}: {e}") }
+  if found.is_empty() {
+    fail Failure.bad_input("{file.text()}: there are no voyages")
+  }
+
+  found
+}
+
 fn choose_view(options: Options, seasons: [Season]) -> View {
   places = seasons.flat_map(season => season.readings.map(reading => reading.place))
   options.view
@@ -92,10 +105,12 @@ fn is_input(options: Options, path: Path) -> Bool {
   claim if succeeds and not result {
     io.is_same_file(path, options.readings.path()) returned false
       and if options.coast is some(file) { io.is_same_file(path, file.path()) returned false }
+      and if options.voyages is some(file) { io.is_same_file(path, file.path()) returned false }
   }
 
   io.is_same_file(path, options.readings.path())
     or (options.coast is some(file) and io.is_same_file(path, file.path()))
+    or (options.voyages is some(file) and io.is_same_file(path, file.path()))
 }
 
 // The maps are still wanted if nobody reads these lines, as after `| head -1`.
@@ -157,6 +172,12 @@ fn run(options: Options) {
     seed: options.seed,
   }
 
+  fleet: List<Voyage> = if options.voyages is some(file) {
+    read_voyages(file, plan.coast)
+  } else {
+    []
+  }
+
   maps = Atlas(plan, seasons)
   for harbor in maps.harbors.left_out { warn_left_out(harbor) }
 
@@ -176,6 +197,7 @@ fn run(options: Options) {
   }
 
   save(options, "reversal.svg", maps.reversal_map(first, second))
+  for line in logbook.lines(fleet) { print_line(line) }
 }
 
 fn report(exit_code: u8, message: Str) -> u8 {

@@ -443,3 +443,52 @@ test "an option that's out of range is refused" with scenarios {
     expect refused.exit_code == 2 and refused.stderr.contains(option.cut(' ').0)
   })
 }
+
+const stops_header = "voyage,harbor,lat,lon\n"
+const trade_winds = header + "Winter,0,52.5,90,12\nSummer,0,52.5,270,30\n"
+const westward = "Westward,,0,55\nWestward,,0,50\n"
+
+fn sail(stops: Str, options: Str = "") -> CommandResult {
+  write_file("voyages.csv", stops_header + stops)
+  draw("--voyages voyages.csv {options}")
+}
+
+// Each feature is a name, a type of geometry and its coordinates.
+fn write_coast(features: [(Str, Str, Str)]) {
+  written = features.map(((name, kind, coordinates)) => {
+    "\{\"type\":\"Feature\",\"properties\":\{\"name\":\"{name}\"},"
+      + "\"geometry\":\{\"type\":\"{kind}\",\"coordinates\":{coordinates}}}"
+  })
+
+  write_file("coast.json", `{"type":"FeatureCollection","features":[` + written.join(",") + "]}")
+}
+
+test "bad voyages are refused before anything is saved" with scenarios {
+  (stops, message) = each(
+    ("", "there are no voyages"),
+    (",,,\n", "there are no voyages"),
+    ("Misspelt,,0,55\nMisspelt,lamu,,\n", `voyage "Misspelt", row 3: no harbor is called "lamu"`),
+  )
+
+  with_readings(trade_winds, () => {
+    write_coast([("Lamu", "Point", "[40.9,-2.27]")])
+    expect sail(stops, "--coast coast.json") == refusal("voyages.csv: {message}")
+    expect read_file("maps/1-winter.svg") is none
+  })
+}
+
+test "a map never replaces the voyages" with scenarios {
+  with_readings(trade_winds, () => {
+    write_file("maps/reversal.svg", stops_header + westward)
+    refused = draw("--voyages ./maps/reversal.svg")
+    expect refused.exit_code == 3
+    expect refused.stderr == "monsoon: saving reversal.svg would replace an input\n"
+    expect saved("reversal.svg") == stops_header + westward
+  })
+}
+
+test "a voyage's results follow the maps' lines" with scenarios {
+  with_readings(trade_winds, () => {
+    expect sail(westward) == CommandResult { stdout: draw().stdout + "Westward: 556 km\n" }
+  })
+}

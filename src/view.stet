@@ -4,7 +4,7 @@ import vectors { Vec2, vec2 }
 import ./globe { Longitude, Place }
 
 // Mercator's projection never reaches the poles, so it's cut off here, as is usual.
-const max_lat = 85.0
+pub const max_lat = 85.0
 
 // About 100 m. In a much smaller view, rounding would put neighboring pixels at the same place.
 const min_span = 0.001
