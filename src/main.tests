@@ -468,12 +468,30 @@ test "bad voyages are refused before anything is saved" with scenarios {
     ("", "there are no voyages"),
     (",,,\n", "there are no voyages"),
     ("Misspelt,,0,55\nMisspelt,lamu,,\n", `voyage "Misspelt", row 3: no harbor is called "lamu"`),
+    (
+      "Clear,,2,55\nClear,,2,50\nAground,,0,55\nAground,,0,50\n",
+      `voyage "Aground", row 5: the leg from row 4 lies on land`,
+    ),
   )
 
   with_readings(trade_winds, () => {
-    write_coast([("Lamu", "Point", "[40.9,-2.27]")])
-    expect sail(stops, "--coast coast.json") == refusal("voyages.csv: {message}")
+    write_coast([
+      ("Lamu", "Point", "[40.9,-2.27]"),
+      ("Sandbar", "Polygon", "[[[54.02,-1],[54.025,-1],[54.025,1],[54.02,1],[54.02,-1]]]"),
+    ])
+    expect sail(stops, "--coast coast.json --view 50,-2,53,2") == refusal("voyages.csv: {message}")
     expect read_file("maps/1-winter.svg") is none
+  })
+}
+
+test "a harbor that's over 30 km inland can't be sailed to" with scenarios {
+  with_readings(trade_winds, () => {
+    write_coast([
+      ("Mainland", "Polygon", "[[[45,-5],[50,-5],[50,5],[45,5],[45,-5]]]"),
+      ("Inland", "Point", "[49.7,0]"),
+    ])
+    expect sail("Upriver,,0,55\nUpriver,Inland,,\n", "--coast coast.json")
+      == refusal(`voyages.csv: voyage "Upriver", row 3: the leg from row 2 lies on land`)
   })
 }
 

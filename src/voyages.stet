@@ -3,8 +3,12 @@ import csv
 import unicode
 import ./coast { Feature }
 import ./globe { Latitude, Longitude, Place }
+import ./land { Land }
 import ./legs { Leg }
 import ./view
+
+// Coasts are rough, so this much of a leg next to a harbor may be on land.
+const harbor_km = 30.0
 
 // Only this module can make one, so each has passed its checks.
 pub type Voyage { pub readonly name: Text, pub readonly legs: List<Leg> }
@@ -61,21 +65,43 @@ fn Row.place(self, harbors: Harbors) -> Place {
   place
 }
 
-fn read_leg(from: Row, to: Row, harbors: Harbors) -> Leg {
+// The part of a leg that has to be on water, or none if it's all next to a harbor.
+fn offshore(leg: Leg, from: Row, to: Row) -> Leg? {
+  first = if from.is_harbor() { harbor_km / leg.km } else { 0.0 }
+  last = if to.is_harbor() { 1.0 - harbor_km / leg.km } else { 1.0 }
+  if first < last { leg.part(first, last) } else { none }
+}
+
+fn obstruction(leg: Leg, ground: Land) -> Text? {
+  line = [leg.start, leg.end]
+
+  // A line that meets no edge is either all on land or all on water.
+  if ground.edge_meets(line) or ground.covers(leg.start) { return "lies on land" }
+  if ground.shore_meets(line) { return "crosses a shore line" }
+  none
+}
+
+fn read_leg(from: Row, to: Row, harbors: Harbors, ground: Land) -> Leg {
   (start, end) = (from.place(harbors), to.place(harbors))
-  Leg(start, end) catch e {
+  leg = Leg(start, end) catch e {
     fail to.refusal(match e {
       :same_place => "the stop is at the same place as row {from.number}'s"
       :opposite_longitudes => "the stop is 180° of longitude from row {from.number}'s"
     })
   }
+
+  if offshore(leg, from, to) is some(part) and obstruction(part, ground) is some(fault) {
+    fail to.refusal("the leg from row {from.number} {fault}")
+  }
+
+  leg
 }
 
-fn read_voyage(rows: [Row], harbors: Harbors) -> Voyage {
+fn read_voyage(rows: [Row], harbors: Harbors, ground: Land) -> Voyage {
   if rows.size < 2 { fail rows[0].refusal("a voyage needs two stops or more") }
 
   var legs = List<Leg>()
-  for at in 1..rows.size { legs.push(read_leg(rows[at - 1], rows[at], harbors)) }
+  for at in 1..rows.size { legs.push(read_leg(rows[at - 1], rows[at], harbors, ground)) }
   Voyage { name: rows[0].voyage(), legs }
 }
 
@@ -99,7 +125,8 @@ pub fn parse(text: Str, features: [Feature]) -> List<Voyage> {
     if feature is :harbor(name, place) { harbors.get_or_insert(unicode.trim(name), []).push(place) }
   }
 
+  ground = Land(features)
   var voyages = List<Voyage>()
-  for _, rows in rows_by_voyage(text) { voyages.push(read_voyage(rows, harbors)) }
+  for _, rows in rows_by_voyage(text) { voyages.push(read_voyage(rows, harbors, ground)) }
   voyages
 }
