@@ -25,7 +25,7 @@ const reversing_slope = 17_675
 const slope_unit = 10_000
 
 // Rounding can take most of a unit off a reading's speed, so one at the limit is allowed that much.
-fn is_calm(air: Wind, limit: CalmLimit) -> Bool {
+pub fn is_calm(air: Wind, limit: CalmLimit) -> Bool {
   air.east * air.east + air.north * air.north <= (limit - 1) * (limit - 1)
 }
 

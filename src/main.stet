@@ -10,6 +10,7 @@ import ./coast
 import ./harbors { Harbor }
 import ./logbook
 import ./readings { Season }
+import ./sailing
 import ./view { View }
 import ./voyages { Voyage }
 
@@ -178,6 +179,7 @@ fn run(options: Options) {
     []
   }
 
+  trips = seasons.map(season => sailing.trips(fleet, season, options.reach, options.calm))
   maps = Atlas(plan, seasons)
   for harbor in maps.harbors.left_out { warn_left_out(harbor) }
 
@@ -197,7 +199,7 @@ fn run(options: Options) {
   }
 
   save(options, "reversal.svg", maps.reversal_map(first, second))
-  for line in logbook.lines(fleet) { print_line(line) }
+  for line in logbook.lines(fleet, seasons, trips) { print_line(line) }
 }
 
 fn report(exit_code: u8, message: Str) -> u8 {

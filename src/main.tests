@@ -505,8 +505,106 @@ test "a map never replaces the voyages" with scenarios {
   })
 }
 
-test "a voyage's results follow the maps' lines" with scenarios {
+// The maps' own lines have to come first, just as they are without voyages.
+fn check_results(stops: Str, options: Str, results: [Str]) {
+  expect sail(stops, options)
+    == CommandResult { stdout: draw(options).stdout + results.join("\n") + "\n" }
+}
+
+test "a dhow makes a third of the wind's speed, up to 6 knots" with scenarios {
   with_readings(trade_winds, () => {
-    expect sail(westward) == CommandResult { stdout: draw().stdout + "Westward: 556 km\n" }
+    check_results(westward, "", [
+      "Westward: 556 km",
+      "  Winter: out in 3.1 days, home stopped by headwind after 0 km",
+      "  Summer: out stopped by headwind after 0 km, home in 2.1 days",
+    ])
+  })
+}
+
+test "every season is sailed, at a pace that depends on the angle off the bow" with scenarios {
+  winds = "A,2,60,59,12\nB,2,60,60,12\nC,2,60,271,30\nD,2,60,270,30\n"
+  stops = "Northward,,0,60\nNorthward,,4,60\n"
+  with_readings(header + winds, () => {
+    check_results(stops, "--compare A --compare D", [
+      "Northward: 445 km",
+      "  A: out stopped by headwind after 0 km, home in 2.5 days",
+      "  B: out in 5.0 days, home in 2.5 days",
+      "  C: out in 3.3 days, home in 1.7 days",
+      "  D: out in 1.7 days, home in 1.7 days",
+    ])
+  })
+}
+
+test "a blank or a calm stops a voyage" with scenarios {
+  winds = "Light,0,60,270,4.9\nFair,0,60,270,5\n"
+  stops = "Far,,0,60\nFar,,0,70\nNear,,0,60\nNear,,0,62\n"
+  with_readings(header + winds, () => {
+    check_results(stops, "--reach 400 --calm 5", [
+      "Far: 1,112 km",
+      "  Light: out stopped by calm after 0 km, home stopped by blank after 0 km",
+      "  Fair: out stopped by blank after 397 km, home stopped by blank after 0 km",
+      "Near: 222 km",
+      "  Light: out stopped by calm after 0 km, home stopped by calm after 0 km",
+      "  Fair: out in 3.0 days, home stopped by headwind after 0 km",
+    ])
+  })
+}
+
+test "voyages are sailed leg by leg, between harbors and out of the view" with scenarios {
+  winds = "Winter,0,42,50,13\nWinter,2,47,45,17\nWinter,6,51,40,19\nWinter,0,53,100,9\n"
+    + "Summer,0,42,190,16\nSummer,2,47,200,20\nSummer,6,51,215,28\nSummer,0,53,170,12\n"
+  stops = "Mangrove trade,Island,,\nDogleg,,0,53\nMangrove trade,,1,46\nDogleg,,0,48\n"
+    + "Mangrove trade, River port ,,\nDogleg,Island,,\n"
+  with_readings(header + winds, () => {
+    write_coast([
+      ("Mainland", "Polygon", "[[[35,-5],[42,-5],[42,8],[35,8],[35,-5]]]"),
+      ("Isle", "Polygon", "[[[50.9,5.9],[51.1,5.9],[51.1,6.1],[50.9,6.1],[50.9,5.9]]]"),
+      ("River port", "Point", "[41.8,0]"),
+      ("Island", "Point", "[51,6]"),
+    ])
+    check_results(stops, "--coast coast.json --view 40,-3,48,5", [
+      "Mangrove trade: 1,265 km",
+      "  Winter: out in 5.3 days, home stopped by headwind after 0 km",
+      "  Summer: out stopped by headwind after 0 km, home in 4.9 days",
+      "Dogleg: 1,302 km",
+      "  Winter: out stopped by headwind after 556 km, home stopped by headwind after 746 km",
+      "  Summer: out in 6.5 days, home stopped by headwind after 0 km",
+    ])
+  })
+}
+
+test "a voyage crosses the date line, however it's written" with scenarios {
+  winds = "Wet,-17,180,315,15\nDry,-17,180,135,9\n"
+  stops = "Across,,-15,178\nAcross,,-19,-178\nWritten on,,-15,178\nWritten on,,-19,182\n"
+  with_readings(header + winds, () => {
+    check_results(stops, "", [
+      "Across: 615 km",
+      "  Wet: out in 2.8 days, home stopped by headwind after 0 km",
+      "  Dry: out stopped by headwind after 0 km, home in 4.6 days",
+      "Written on: 615 km",
+      "  Wet: out in 2.8 days, home stopped by headwind after 0 km",
+      "  Dry: out stopped by headwind after 0 km, home in 4.6 days",
+    ])
+  })
+}
+
+test "thousands of days have commas, and names can't control the terminal" with scenarios {
+  with_readings(header + "\"Win\nter\",0,52.5,90,0.03\nSummer,0,52.5,0,0\n", () => {
+    check_results(westward.replace("West", "\u{1b}[2J\u{202e}"), "--calm 0.01", [
+      "\u{fffd}[2J\u{fffd}ward: 556 km",
+      "  Win\u{fffd}ter: out in 1,250.8 days, home stopped by headwind after 0 km",
+      "  Summer: out stopped by calm after 0 km, home stopped by calm after 0 km",
+    ])
+  })
+}
+
+test "a voyage's results don't depend on the maps or on other voyages" with scenarios {
+  (others, options) =
+    each(("", "--seed 9"), ("", "--view -40,-10,-20,-9"), ("Other,,0,50\nOther,,3,55\n", ""))
+  with_readings(trade_winds + "Winter,1,50,20,7\nSummer,-2,54,190,9\n", () => {
+    alone = sail(westward).stdout.lines().last_items(3).join("\n")
+    write_file("voyages.csv", stops_header + others + westward)
+    expect run_command("winds.csv -o maps --size 17 --voyages voyages.csv {options}").stdout
+      .ends_with("\n{alone}\n")
   })
 }
