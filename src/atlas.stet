@@ -17,6 +17,8 @@ import ./land { Land }
 import ./marks
 import ./paint
 import ./readings { Reading, Season }
+import ./routes
+import ./sailing { Trip }
 import ./strokes { Texture }
 import ./view { Resolution, View }
 import ./whirls
@@ -120,7 +122,21 @@ fn Atlas.arrow_sites(self) -> List<Vec2<F64>> {
   arrows.sites(@plan.area.extent(chart.map_side), 96.0)
 }
 
-pub fn Atlas.season_map(self, study: Study) -> Plate uses nothing {
+// The land veils the arrows that are on it, and routes go over the land. The arrows at sea then go
+// over the routes, since a route that ran along one would hide all of it.
+fn Atlas.layered(self, shafts: [arrows.Arrow], route_ink: Html?) -> List<Html> {
+  var below = List<Html>(), above = List<Html>()
+  if route_ink is some(ink) { above.push(ink) }
+  for shaft in shafts {
+    is_raised = route_ink is not none and not @land.covers(marks.place_under(shaft[0], @plan.area))
+    edit layer = if is_raised { above } else { below }
+    layer.push(marks.arrow(shaft, :pale))
+  }
+
+  below + [marks.coasts(@plan.coast, @plan.area)] + above
+}
+
+pub fn Atlas.season_map(self, study: Study, trips: [Trip] = []) -> Plate uses nothing {
   claim before Sheet.svg(drawn) {
     drawn.marks.last() is some(top) and identical(top, @harbors.ink)
   }
@@ -136,7 +152,7 @@ pub fn Atlas.season_map(self, study: Study) -> Plate uses nothing {
     identical(winds, study.winds) and identical(texture, study.texture)
   }
 
-  claim before marks.arrows_at(_, flow, _, _, _) { identical(flow, study.flow) }
+  claim before marks.arrows_at(_, flow, _, _) { identical(flow, study.flow) }
   claim before whirls.find(winds, _) { identical(winds, study.winds) }
 
   // The paint and its key have the one scale that all seasons share.
@@ -152,13 +168,13 @@ pub fn Atlas.season_map(self, study: Study) -> Plate uses nothing {
     found.all(whirl => (whirl.center * pixel - site).length() > 2.0 * marks.whirl_radius)
   })
 
+  shafts = marks.arrows_at(sites, study.flow, @plan.area, @land)
   sheet = Sheet {
     title: study.name,
     subtitle: "Each stroke follows the wind, filled in from {source}",
     area: @plan.area,
     picture: paint.speeds(study.winds, study.texture, @top_knots),
-    marks: marks.arrows_at(sites, study.flow, @plan.area, @land, :pale)
-      + [marks.coasts(@plan.coast, @plan.area)]
+    marks: @layered(shafts, routes.ink(trips, @plan.area))
       + found.map(whirl => marks.whirl(whirl, pixel))
       + [@harbors.ink],
     key: [

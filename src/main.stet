@@ -188,11 +188,11 @@ fn run(options: Options) {
   second = maps.study(seasons[second_at])
   for at, season in seasons {
     plate = if at == first_at {
-      maps.season_map(first)
+      maps.season_map(first, trips[at])
     } else if at == second_at {
-      maps.season_map(second)
+      maps.season_map(second, trips[at])
     } else {
-      maps.season_map(maps.study(season))
+      maps.season_map(maps.study(season), trips[at])
     }
 
     save(options, atlas.season_file(at + 1, season.name), plate)

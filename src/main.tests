@@ -608,3 +608,21 @@ test "a voyage's results don't depend on the maps or on other voyages" with scen
       .ends_with("\n{alone}\n")
   })
 }
+
+test "a voyage is drawn in the seasons that it arrives, and never on the reversal map"
+    with scenarios {
+  options = "--compare Summer --compare {each("Winter", "Lull")}"
+  with_readings(trade_winds + "Lull,0,52.5,0,1\n", () => {
+    expect draw(options).exit_code == 0
+    reversal = saved("reversal.svg")
+    expect sail(westward, options).exit_code == 0
+    expect saved("reversal.svg") == reversal
+
+    // This leaves out the border and the key. Each day's mark has a casing and a core.
+    charts = ["1-winter.svg", "2-summer.svg", "3-lull.svg"].map(
+      name => "{saved(name).cut_text("<rect class=\"rule\"").0}"
+    )
+    expect charts.map(svg => svg.count("class='route'")) == [1, 1, 0]
+    expect charts.map(svg => svg.count("h0.01") / 2) == [3, 2, 0]
+  })
+}

@@ -13,26 +13,26 @@ import ./view { View }
 import ./whirls { Spin, Whirl }
 import ./xml_limits
 
-fn path_through(points: [Vec2<F64>]) -> Text {
+pub fn path_through(points: [Vec2<F64>]) -> Text {
   "M" + points.map(point => "{point.x.round_to(1)} {point.y.round_to(1)}").join("L")
 }
 
 // A place may be written with a longitude that's whole turns away from the view's. This returns the
 // numbers of turns east that bring some of an outline between the view's sides.
-fn turns_in_view(outline: [Place], area: View) -> List<F64> {
+pub fn turns_in_view(outline: [Place], area: View) -> List<F64> {
   [-2.0, -1.0, 0.0, 1.0, 2.0].filter(turns => {
     outline.any(place => place.lon + 360.0 * turns >= area.west)
       and outline.any(place => place.lon + 360.0 * turns <= area.east)
   })
 }
 
-fn project(outline: [Place], area: View, turns: F64) -> List<Vec2<F64>> {
+pub fn project(outline: [Place], area: View, turns: F64) -> List<Vec2<F64>> {
   extent = area.extent(chart.map_side)
   shift = vec2(360.0 * turns / (area.east - area.west), 0.0)
   outline.map(place => (area.locate(place) + shift) * extent)
 }
 
-fn place_under(point: Vec2<F64>, area: View) -> Place {
+pub fn place_under(point: Vec2<F64>, area: View) -> Place {
   area.place_at(point / area.extent(chart.map_side))
 }
 
@@ -138,6 +138,6 @@ pub fn arrow_through(site: Vec2<F64>, flow: Flow, area: View, ground: Land) -> A
   if ground.edge_meets(shaft.map(point => place_under(point, area))) { none } else { shaft }
 }
 
-pub fn arrows_at(sites: [Vec2<F64>], flow: Flow, area: View, ground: Land, ink: Ink) -> List<Html> {
-  sites.filter_map(site => arrow(try arrow_through(site, flow, area, ground), ink))
+pub fn arrows_at(sites: [Vec2<F64>], flow: Flow, area: View, ground: Land) -> List<Arrow> {
+  sites.filter_map(site => arrow_through(site, flow, area, ground))
 }

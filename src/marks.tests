@@ -14,7 +14,7 @@ test "a coast is drawn where it lies, however its longitudes are written" {
 test "a north wind's arrow has its head at the bottom" {
   square = View { west: 0.0, south: -0.1, east: 0.2, north: 0.1 }
   north_wind = Flow(samples.square(24, (_, _) => vec2(0.0, -9.0)))
-  expect arrows_at([vec2(300.0, 100.0)], north_wind, square, Land([]), :pale)[0]
+  expect arrow(arrows_at([vec2(300.0, 100.0)], north_wind, square, Land([]))[0], :pale)
     .text()
     .contains("L300 117.5L300 121M303.6 114L300 121L296.4 114'")
 }

@@ -1,5 +1,5 @@
-// Cuts a coast's outline down to what a renderer can draw, in the sheet's units.
-import vectors { Vec2 }
+// Cuts a coast's outline or a route down to what a renderer can draw, in the sheet's units.
+import vectors { Vec2, vec2 }
 
 pub type Corners = List<Vec2<F64>>
 
@@ -20,13 +20,18 @@ fn cut_at_edge(corners: Corners, is_ring: Bool, depth: fn(Vec2<F64>) -> F64) -> 
   kept
 }
 
+// Keeps the part that's in the rectangle from `low` to `high`.
+pub fn within(corners: Corners, low: Vec2<F64>, high: Vec2<F64>, is_ring: Bool) -> Corners {
+  var kept = cut_at_edge(corners, is_ring, point => point.x - low.x)
+  kept = cut_at_edge(kept, is_ring, point => high.x - point.x)
+  kept = cut_at_edge(kept, is_ring, point => point.y - low.y)
+  cut_at_edge(kept, is_ring, point => high.y - point.y)
+}
+
 // In a close view, a continent's far corners overflow librsvg's numbers, and it fills the wrong
 // side of the shore. This keeps the part that's within `bound` of the origin each way.
 pub fn clipped(corners: Corners, bound: F64, is_ring: Bool) -> Corners {
-  var kept = cut_at_edge(corners, is_ring, point => bound + point.x)
-  kept = cut_at_edge(kept, is_ring, point => bound - point.x)
-  kept = cut_at_edge(kept, is_ring, point => bound + point.y)
-  cut_at_edge(kept, is_ring, point => bound - point.y)
+  within(corners, vec2(-bound, -bound), vec2(bound, bound), is_ring)
 }
 
 // Leaves out each corner that's within `spacing` of the last one kept, and all of a mere speck.

@@ -1,5 +1,3 @@
-import vectors { vec2 }
-
 test "a ring is cut on its closing side too, and a line has none" {
   corners: Corners = [vec2(0.0, 0.0), vec2(0.0, 8.0), vec2(20.0, 8.0)]
   line: Corners = [vec2(0.0, 0.0), vec2(0.0, 8.0), vec2(10.0, 8.0)]

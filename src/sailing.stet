@@ -2,6 +2,7 @@
 // a map, so that the results owe nothing to its size or its view.
 import ./blend { Estimate, ReachKm, Survey }
 import ./change { CalmKnots, CalmLimit }
+import ./globe { Place }
 import ./legs { Leg }
 import ./readings { Season }
 import ./voyages { Voyage }
@@ -89,3 +90,31 @@ pub fn trips(fleet: [Voyage], season: Season, reach: ReachKm, calm: CalmKnots) -
 }
 
 pub fn Passage.days(self) -> F64 { @hours.sum() / hours_per_day }
+
+fn Trip.passage(self, way: Way) -> read Passage {
+  match way {
+    :out => @out
+    :home => @home
+  }
+}
+
+// Out comes before home.
+pub fn Trip.ways_arriving(self) -> List<Way> {
+  Way.all.filter(way => @passage(way).stopped_by is none)
+}
+
+// Where the dhow is as each whole day ends.
+pub fn Trip.day_ends(self, way: Way) -> List<Place> {
+  steps = steps_of(@voyage, way)
+  var places = List<Place>(), until_day_ends = hours_per_day
+  for at, hours in @passage(way).hours {
+    while until_day_ends <= hours {
+      places.push(steps[at].place_at(until_day_ends / hours))
+      until_day_ends += hours_per_day
+    }
+
+    until_day_ends -= hours
+  }
+
+  places
+}

@@ -1,4 +1,3 @@
-import ./globe { Place }
 import ./readings { Reading }
 
 fn blowing(from: F64, knots: F64) -> Estimate {

@@ -16,4 +16,8 @@ text { fill: #2b2a33 }
 .shadow { stroke: #1d1a2e; stroke-width: 4; stroke-opacity: 0.28 }
 .pale { stroke: #fffaf0 }
 .dark { stroke: #1d1a2e }
+.route { fill: none; stroke: #ff6fb1; stroke-width: 3 }
+.route-casing { fill: none; stroke: #1d1a2e; stroke-width: 5.6 }
+.day { stroke: #fffaf0; stroke-width: 5.4 }
+.day-casing { stroke: #1d1a2e; stroke-width: 8.4 }
 </style>

@@ -1,0 +1,45 @@
+import ./globe { Place }
+import ./readings { Reading, Season }
+import ./voyages
+import ./wind { Wind }
+
+// A degree is 100 units.
+const equator = View { west: 174.0, south: -1.0, east: 186.0, north: 1.0 }
+
+// The wind is the same everywhere, and takes a dhow 200 km a day at full pace.
+fn sailed(stops: Str, from: F64) -> List<Trip> {
+  fleet = voyages.parse("voyage,harbor,lat,lon\n" + stops, []) catch e { panic("they're refused") }
+  reading = Reading { place: Place { lat: 0.0, lon: 180.0 }, wind: Wind.blowing_from(from, 13.499) }
+  sailing.trips(fleet, Season { name: "Any", readings: [reading] }, 20_000.0, 3.0)
+}
+
+test "days are counted outward, unless only the way home arrives" {
+  (from, ways, days): (F64, List<Way>, List<F64>) = each(
+    (270.0, [:out], [279.9, 459.7, 639.6, 819.5]),
+    (90.0, [:home], [720.1, 540.3, 360.4, 180.5]),
+    (0.0, [:out, :home], [279.9, 459.7, 639.6, 819.5]),
+  )
+  route = arrivals(sailed("A,,0,175\nA,,0,179\nA,,0,-177", from), equator)[0]
+  expect route.ways == ways and route.day_ends == days.map(x => vec2(x, 100.0))
+}
+
+test "a voyage that's stopped both ways isn't drawn, and the others keep their numbers" {
+  stopped = "A,,0,175\nA,,0,179\nA,,0.1,175\n"
+  expect ink(sailed(stopped, 270.0), equator) is none
+  expect arrivals(sailed(stopped + "B,,0,175\nB,,0,179", 270.0), equator).map(route => route.number)
+    == [2]
+}
+
+fn drawn_lines(stops: Str, area: View) -> Text {
+  lines(arrivals(sailed(stops, 0.0), area)[0].stretches).into_text()
+}
+
+test "a route is cut at the map's edge, even in the closest view" {
+  close = View { west: 180.0, south: -0.0005, east: 180.002, north: 0.0005 }
+  expect drawn_lines("A,,0,100\nA,,0,-100", close).contains("d='M-2.5 300L1202.5 300'")
+}
+
+test "a route leaves a map of the whole world on one side, and comes back on the other" {
+  world = View { west: -180.0, south: -3.0, east: 180.0, north: 3.0 }
+  expect drawn_lines("A,,0,150\nA,,0,-150", world).contains("d='M-2.5 10L100 10M1100 10L1202.5 10'")
+}
