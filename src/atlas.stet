@@ -169,12 +169,13 @@ pub fn Atlas.season_map(self, study: Study, trips: [Trip] = []) -> Plate uses no
   })
 
   shafts = marks.arrows_at(sites, study.flow, @plan.area, @land)
+  traced = shafts.flat_map(shaft => shaft) + found.flat_map(whirl => marks.whirl_ring(whirl, pixel))
   sheet = Sheet {
     title: study.name,
     subtitle: "Each stroke follows the wind, filled in from {source}",
     area: @plan.area,
     picture: paint.speeds(study.winds, study.texture, @top_knots),
-    marks: @layered(shafts, routes.ink(trips, @plan.area))
+    marks: @layered(shafts, routes.ink(trips, @plan.area, @harbors.taken, traced))
       + found.map(whirl => marks.whirl(whirl, pixel))
       + [@harbors.ink],
     key: [

@@ -1,8 +1,9 @@
 // Draws the harbors that are in view, each as a dot and, where there's room, its name.
 import markup
 import unicode
-import vectors { Vec2 }
+import vectors { Vec2, vec2 }
 import ./chart
+import ./clutter { Clutter }
 import ./coast { Feature }
 import ./globe { Place }
 import ./labels { Label, Point, Rect, Site }
@@ -11,8 +12,8 @@ import ./view { View }
 
 pub data Harbor { name: Text, place: Place }
 
-// `left_out` has the harbors whose names there was no room for.
-pub data Layer { ink: Html, left_out: List<Harbor> }
+// `left_out` has the harbors whose names there was no room for, and `taken` the dots and the names.
+pub data Layer { ink: Html, left_out: List<Harbor>, taken: Clutter }
 
 // In a view of the whole world, a harbor on the edge has a dot on each side, with one `feature`.
 data Dot { feature: Size, harbor: Harbor, point: Vec2<F64> }
@@ -87,6 +88,17 @@ fn Dot.ink(self, label: Label?) -> Html {
     """
 }
 
+fn space_taken(dots: [Dot], placed: [Label?], extent: Vec2<F64>) -> Clutter {
+  var taken = Clutter(extent)
+  for dot in dots { taken.add(dot.point, vec2(10.0, 10.0), clutter.words) }
+  for room in placed.filter_map(label => label?.room) {
+    (low, high) = (vec2(F64(room.left), F64(room.top)), vec2(F64(room.right), F64(room.bottom)))
+    taken.add((low + high) / 2.0, high - low, clutter.words)
+  }
+
+  taken
+}
+
 pub fn lay_out(features: [Feature], area: View) -> Layer {
   extent = area.extent(chart.map_side).map(length => length.round_to(2).floor())
   map = Rect { left: 0, top: 0, right: nearest(extent.x), bottom: nearest(extent.y) }
@@ -101,5 +113,9 @@ pub fn lay_out(features: [Feature], area: View) -> Layer {
 
   var unnamed = dots.filter(dot => not accounted_for.has(dot.feature))
   unnamed.dedup_by(dot => dot.feature)
-  Layer { ink: "{drawn}", left_out: unnamed.map(dot => dot.harbor) }
+  Layer {
+    ink: "{drawn}",
+    left_out: unnamed.map(dot => dot.harbor),
+    taken: space_taken(dots, placed, extent),
+  }
 }

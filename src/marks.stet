@@ -113,6 +113,14 @@ pub fn whirl(found: Whirl, pixel: Vec2<F64>) -> Html {
   "<g transform='translate({center.x} {center.y})'>{whirl_symbol(found.spin, whirl_radius)}</g>\n"
 }
 
+// Points all round a whirl's mark.
+pub fn whirl_ring(found: Whirl, pixel: Vec2<F64>) -> List<Vec2<F64>> {
+  List.filled_by(24, at => {
+    angle = F64(15 * at).to_radians()
+    found.center * pixel + vec2(angle.cos(), angle.sin()) * whirl_radius
+  })
+}
+
 pub type Ink = pale | dark
 
 const arrow_length = 42.0

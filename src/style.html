@@ -20,4 +20,9 @@ text { fill: #2b2a33 }
 .route-casing { fill: none; stroke: #1d1a2e; stroke-width: 5.6 }
 .day { stroke: #fffaf0; stroke-width: 5.4 }
 .day-casing { stroke: #1d1a2e; stroke-width: 8.4 }
+.head { fill: #ff6fb1 }
+.head-casing { stroke: #1d1a2e; stroke-width: 2.8 }
+.tie { stroke: #ff6fb1; stroke-width: 1 }
+.tie-casing { stroke: #1d1a2e; stroke-width: 2.4 }
+.badge { fill: #ffd3e7; stroke: #1d1a2e; stroke-width: 1.4 }
 </style>
