@@ -170,6 +170,7 @@ pub fn Atlas.season_map(self, study: Study, trips: [Trip] = []) -> Plate uses no
 
   shafts = marks.arrows_at(sites, study.flow, @plan.area, @land)
   traced = shafts.flat_map(shaft => shaft) + found.flat_map(whirl => marks.whirl_ring(whirl, pixel))
+  (voyages_key, extra_height) = key.voyages(trips)
   sheet = Sheet {
     title: study.name,
     subtitle: "Each stroke follows the wind, filled in from {source}",
@@ -188,7 +189,8 @@ pub fn Atlas.season_map(self, study: Study, trips: [Trip] = []) -> Plate uses no
         "the wind goes round",
       ),
       key.blank(@plan.reach),
-    ],
+    ] + voyages_key,
+    extra_height,
   }
 
   covered = percent(study.winds.cells.count(cell => cell is not none), study.winds.cells.size)

@@ -23,6 +23,7 @@ pub data Sheet {
   picture: Grid<Color>,
   marks: List<Html>,
   key: List<Html>,
+  extra_height: F64 = 0.0,  // for a key of more than one row
 }
 
 // The multiples of a round step from `low` to `high`, of which there are 4 to 11.
@@ -105,7 +106,8 @@ pub fn Sheet.svg(self) -> Text {
   extent = @area.extent(map_side).map(length => length.round_to(2))
   width = sheet_width(@area, extent)
   left = ((width - extent.x) / 2.0).round()
-  height = (header_height + extent.y + footer_height).ceil()
+  plain_height = (header_height + extent.y + footer_height).ceil()
+  height = plain_height + @extra_height
   paper = paint.paper
   document: Html = """
     <svg xmlns="http://www.w3.org/2000/svg" viewBox="0 0 {width} {height}">
@@ -124,7 +126,7 @@ pub fn Sheet.svg(self) -> Text {
     <rect class="rule" x="-5" y="-5" width="{extent.x + 10.0}" height="{extent.y + 10.0}" stroke-width="2"/>
     {graduations(@area, extent)}
     </g>
-    <g transform="translate({(width - map_side) / 2.0} {height - 72.0})">{@key}</g>
+    <g transform="translate({(width - map_side) / 2.0} {plain_height - 72.0})">{@key}</g>
     </svg>
     """
   xml_limits.with_gaps(document.xml()) + "\n"

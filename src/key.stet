@@ -6,6 +6,9 @@ import ./change { Change }
 import ./chart
 import ./marks
 import ./paint
+import ./roster
+import ./routes
+import ./sailing { Trip }
 
 // `symbol` is drawn around the origin, and is up to 40 units wide.
 pub fn entry(left: F64, symbol: Html, name: Str, meaning: Str) -> Html {
@@ -73,4 +76,29 @@ pub fn classes(calm_knots: F64, reach_km: F64) -> List<Html> {
 // This goes at the far right of a season's key.
 pub fn blank(reach_km: F64) -> Html {
   entry(980.0, swatch(paint.paper), "Blank", "no reading within {reach_km} km")
+}
+
+// A second row for a season's key, with the list of voyages below it, and the height that they add.
+pub fn voyages(trips: [Trip]) -> (List<Html>, F64) {
+  if trips.is_empty() { return ([], 0.0) }
+
+  row_height = 58.0
+  entries = [
+    entry(
+      0.0,
+      on_paint(routes.line_symbol()),
+      "Voyage",
+      "arrives this season, each way that its arrowheads point",
+    ),
+    entry(
+      500.0,
+      on_paint(routes.day_symbol()),
+      "Day",
+      "a whole day's sailing ends here, on the way out if both ways arrive",
+    ),
+  ]
+
+  row: Html = "<g transform='translate(0 {row_height})'>{entries}</g>"
+  (list, bottom) = roster.list(trips, 2.0 * row_height)
+  ([row] + list, bottom - row_height)
 }

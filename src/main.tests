@@ -626,3 +626,31 @@ test "a voyage is drawn in the seasons that it arrives, and never on the reversa
     expect charts.map(svg => svg.count("h0.01") / 2) == [3, 2, 0]
   })
 }
+
+test "each season's sheet grows to list every voyage, and its results in that season"
+    with scenarios {
+  with_readings(trade_winds, () => {
+    expect draw().exit_code == 0
+    expect saved("1-winter.svg").contains(`viewBox="0 0 1340 1464"`)
+    expect not saved("1-winter.svg").contains(">Voyage<")
+
+    expect sail(westward + "<Far> & away,,40,0\n<Far> & away,,50,0\n").exit_code == 0
+    (name, results) = each(
+      ("1-winter.svg", "out in 3.1 days, home stopped by headwind after 0 km"),
+      ("2-summer.svg", "out stopped by headwind after 0 km, home in 2.1 days"),
+    )
+    svg = saved(name)
+    expect svg.contains(`viewBox="0 0 1340 1622"`)
+      and svg.contains(">Voyage<")
+      and svg.contains(">Day<")
+    list = svg.cut_text(`class="listed"`).1 else panic("there's no list")
+    expect list.split_text("</text>").filter_map(part => part.cut_last('>').1).first_items(6) == [
+      "1",
+      "Westward",
+      "556 km: {results}",
+      "2",
+      "&lt;Far&gt; &amp; away",
+      "1,112 km: out stopped by blank after 0 km, home stopped by blank after 0 km",
+    ]
+  })
+}

@@ -219,3 +219,14 @@ pub fn ink(trips: [Trip], area: View, harbors: Clutter, others: [Vec2<F64>]) -> 
   stretches = shown.flat_map(route => route.stretches)
   "{leaders(tags)}{lines(stretches)}{arrowheads(heads)}{day_marks(day_ends)}{tags.map(tag => tag.ink())}"
 }
+
+// A piece of a route for the key, with one mark on it.
+fn sample(mark: Html) -> Html {
+  "{lines([Stretch { from: vec2(-15.0, 0.0), to: vec2(15.0, 0.0) }])}{mark}"
+}
+
+pub fn line_symbol() -> Html {
+  sample(arrowheads([Spot { point: Vec2.zero(), heading: vec2(1.0, 0.0) }]))
+}
+
+pub fn day_symbol() -> Html { sample(day_marks([Vec2.zero()])) }
