@@ -24,6 +24,10 @@ class View(NamedTuple):
         shown_lat, shown_lon = self.place_at(point)
         return abs(shown_lat - lat) < 0.01 and abs(remainder(shown_lon - lon, 360)) < 0.01
 
+    def locate(self, lat, lon):
+        top, bottom = northing(self.north), northing(self.south)
+        return (lon - self.west) / (self.east - self.west), (northing(lat) - top) / (bottom - top)
+
     def place_at(self, point):
         """The latitude and longitude, in degrees."""
         top, bottom = northing(self.north), northing(self.south)

@@ -193,6 +193,19 @@ class Sheet:
             for harbor in self.frame.findall("g[@class='harbor']")
         }
 
+    def route_parts(self, kind):
+        """The corners of each of the routes' lines, heads, days or ties, as x + y * 1j in units."""
+        return [
+            [complex(*corner[:2]) for corner in part]
+            for path in self.frame.findall(f"path[@class='{kind}']")
+            for part in outlines(path)
+        ]
+
+    def voyage_numbers(self):
+        """Each number on the map, and its center as x + y * 1j in units."""
+        for tag in self.frame.findall("g[@class='number']"):
+            yield int(tag.find("text").text), complex(*numbers(tag.get("transform")))
+
     def graduations(self, anchor):
         """The point and the label of each tick on the border whose text has this anchor."""
         return [
