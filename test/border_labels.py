@@ -4,14 +4,14 @@ from pathlib import Path
 
 from checks import draw
 from renderers import RENDERERS
-from sheets import Sheet
+from sheets import Sheet, texts
 
 ROWS = ["Winter,-12.78,45.23,20,10", "Summer,-12.78,45.23,165,10"]
 ROOM = 40
 
 
-def check_on_sheet(view, font):
-    sheet, saved = Sheet("maps/reversal.svg"), Path("maps/reversal.svg").read_text()
+def check_on_sheet(view, font, path="maps/reversal.svg"):
+    sheet, saved = Sheet(path), Path(path).read_text()
     width, height = (round(side) + 2 * ROOM for side in sheet.size)
     roomy = saved.replace(sheet.root.get("viewBox"), f"{-ROOM} {-ROOM} {width} {height}", 1)
     roomy = roomy.replace("<rect ", f'<rect x="{-ROOM}" y="{-ROOM}" ', 1)
@@ -46,3 +46,19 @@ for view in (
 ):
     draw(ROWS, f"--size 16 --view {view}")
     check_on_sheet(view, "DejaVu Serif")
+
+# The list of voyages is whole, however long it is and however wide its names are.
+names = ["W" * 300, "mw" * 150, "Щ" * 200, "The long way round to Kilwa " * 12, *"ABCDEFGHIJKL"]
+Path("voyages.csv").write_text(
+    "voyage,harbor,lat,lon\n" + "".join(f"{name},,-12,45\n{name},,-13,45\n" for name in names)
+)
+view = "40,-13,50,-12"
+draw(ROWS, f"--size 16 --view {view} --voyages voyages.csv")
+entries = Sheet("maps/1-winter.svg").root.findall("g/g[@class='listed']")
+baselines = []
+for name, entry in zip(names, entries, strict=True):
+    _, *lines = texts(entry)
+    assert "".join(text.text for text, *_ in lines[:-1]).replace(" ", "") == name.replace(" ", "")
+    baselines += [y for *_, y in lines]
+assert all(below - above >= 18 for above, below in zip(baselines, baselines[1:]))
+check_on_sheet(view, "DejaVu Serif", "maps/1-winter.svg")

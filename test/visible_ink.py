@@ -1,5 +1,5 @@
 #!/usr/bin/env python3
-"""Renders maps, and checks that a visitor can see their arrows, whirls and words."""
+"""Renders maps, and checks that a visitor can see their arrows, whirls, routes and words."""
 import json
 import re
 from cmath import rect
@@ -63,6 +63,36 @@ def check_leaders_show(sheet, picture):
         assert contrast(lightest, darkest) >= 4.5, ("a leader doesn't show", sheet.title)
 
 
+def check_routes_show(sheet, picture):
+    """Each line, arrowhead and day's mark is bright, and has a dark edge."""
+    def tones(center, outward, reach):
+        points = (center + outward / abs(outward) * step / 4 for step in range(4 * reach))
+        colors = [color_at(picture, *sheet.on_sheet(sheet.point(p.real, p.imag))) for p in points]
+        return colors[0], contrast(colors[0], min(colors, key=luminance))
+
+    def is_pink(color, against_edge):
+        return dist(color, (255, 110, 180)) < 20 and against_edge >= 4.5
+
+    # These are the middles of what may lie over a line, and how far each can reach.
+    covers = [(center, 12) for _, center in sheet.voyage_numbers()]
+    covers += [(sum(corners) / 3, 13) for corners in sheet.route_parts("head")]
+    covers += [(center, 6) for [center] in sheet.route_parts("day")]
+    for points, reach in ((dict(sheet.arrows("pale")), 24), (sheet.harbors().values(), 50)):
+        covers += [(complex(x * sheet.extent[0], y * sheet.extent[1]), reach) for x, y in points]
+    for start, end in sheet.route_parts("route"):
+        points = (start + (end - start) * step / 200 for step in range(2, 199))
+        bare = [at for at in points if all(abs(at - center) > reach for center, reach in covers)]
+        assert len(bare) > 50
+        for point in bare:
+            assert is_pink(*tones(point, (end - start) * 1j, 4)), ("a route doesn't show", point)
+    for corners in sheet.route_parts("head"):
+        center = sum(corners) / 3
+        wing = (center + corners[0]) / 2
+        assert is_pink(*tones(wing, wing - center, 7)), ("a route's head doesn't show", sheet.title)
+    for [center] in sheet.route_parts("day"):
+        assert tones(center, 1j, 5)[1] >= 10, ("a day's mark doesn't show", sheet.title)
+
+
 def check_words_show(sheet, picture, wordless):
     """Each text has dark letters on a light ground, in a box that it would fill in any font."""
     for text, anchor, x, y in texts(sheet.root):
@@ -89,6 +119,7 @@ def check_ink(path):
         check_arrows_show(sheet, picture)
         check_whirls_show(sheet, picture)
         check_leaders_show(sheet, picture)
+        check_routes_show(sheet, picture)
         check_words_show(sheet, picture, render("wordless.svg", *size))
 
 
@@ -123,3 +154,29 @@ Path("coast.json").write_text(
 draw(["Winter,0,60,45,1", "Summer,0,60,225,1"], "--size 100 --view 56,-1,64,1 --coast coast.json")
 assert Sheet("maps/reversal.svg").frame.findall("g/path[@class='leader']")
 check_ink("maps/reversal.svg")
+
+# One route runs from the darkest paint to the brightest, and under a harbor's name. Another runs
+# right along an arrow, and a third is all on land, between two harbors.
+features = [
+    ("Sur", "Point", [60.3, -0.012]),
+    ("East", "Point", [60.75, -0.29]),
+    ("West", "Point", [60.25, -0.29]),
+    ("", "Polygon", [[[60.2, -0.25], [60.8, -0.25], [60.8, -0.4], [60.2, -0.4]]]),
+]
+Path("coast.json").write_text(json.dumps({"type": "FeatureCollection", "features": [
+    {"type": "Feature", "properties": {"name": name}, "geometry": {"type": kind, "coordinates": at}}
+    for name, kind, at in features
+]}))
+Path("voyages.csv").write_text(
+    "voyage,harbor,lat,lon\nAcross,,0,59.1\nAcross,,0,61.5\n"
+    "Downwind,,0.3,59.56\nDownwind,,0.05,59.56\nUpriver,West,,\nUpriver,East,,\n"
+)
+draw(
+    ["Winter,0,59,0,2", "Winter,0,61,0,29", "Summer,0,60,180,10"],
+    "--size 100 --view 59,-0.35,61,0.3 --reach 160 --calm 1 "
+    "--coast coast.json --voyages voyages.csv",
+)
+sheet = Sheet("maps/1-winter.svg")
+assert len(sheet.route_parts("route")) == 3 and sheet.route_parts("day")
+assert any(abs(x * 1200 - 336) < 0.1 and y < 0.3 for (x, y), _ in sheet.arrows("pale"))
+check_ink("maps/1-winter.svg")
