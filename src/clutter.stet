@@ -23,27 +23,36 @@ pub fn Clutter.new(extent: Vec2<F64>) -> Clutter {
   }
 }
 
-// The index of each cell that a box touches, or none for one that's off the map.
-fn Clutter.cells_under(self, center: Vec2<F64>, size: Vec2<F64>) -> List<Int?> {
+// Visits each cell that a box touches, by its index, or none if it's off the map.
+inline fn each_cell(
+  width: Size,
+  height: Size,
+  center: Vec2<F64>,
+  size: Vec2<F64>,
+  visit: fn(Int?),
+) {
   (low, high) = (center - size / 2.0, center + size / 2.0)
-  var cells = List<Int?>()
+  (left, right) = (cell_at(low.x), cell_at(high.x))
   for y in cell_at(low.y)..=cell_at(high.y) {
-    for x in cell_at(low.x)..=cell_at(high.x) {
-      cells.push(@weights.index_under(grid.center(x, y)))
+    for x in left..=right {
+      visit(if 0 <= x < width and 0 <= y < height { y * width + x } else { none })
     }
   }
-
-  cells
 }
 
 pub fn Clutter.add(edit self, center: Vec2<F64>, size: Vec2<F64>, weight: Int) {
-  for cell in @cells_under(center, size) {
+  (width, height) = (@weights.width, @weights.height)
+  each_cell(width, height, center, size, cell => {
     if cell is some(index) { @weights.cells[index] += weight }
-  }
+  })
 }
 
 // What a box would hide. To be cut by the map's edge is as bad as to hide words.
 pub fn Clutter.under(self, center: Vec2<F64>, size: Vec2<F64>) -> Int {
-  @cells_under(center, size)
-    .sum(cell => if cell is some(index) { @weights.cells[index] } else { words })
+  var total = 0
+  each_cell(@weights.width, @weights.height, center, size, cell => {
+    total += if cell is some(index) { @weights.cells[index] } else { words }
+  })
+
+  total
 }

@@ -21,7 +21,8 @@ data Run { bounds: Bounds, corners: List<Point> }
 // A shore line, or all the rings of a polygon.
 data Shape { bounds: Bounds, runs: List<Run> }
 
-pub type Land { polygons: List<Shape>, shores: List<Shape> }
+// `bounds` is around all of the shapes, if there are any.
+pub type Land { polygons: List<Shape>, shores: List<Shape>, bounds: Bounds? }
 
 fn project(place: Place) -> Point { vec2(place.lon, view.northing(place.lat)) }
 
@@ -96,9 +97,15 @@ fn Shape.encloses(self, point: Point) -> Bool {
 // Longitudes run from -360 to 360, so two for the same place are at most two turns apart.
 const turns = [0.0, -360.0, 360.0, -720.0, 720.0].map(east => vec2(east, 0.0))
 
-fn meets_any(shapes: [Shape], line: [Place]) -> Bool {
-  turns.any(turn => {
-    points = line.map(place => project(place) + turn)
+// The line in each turn where it's near the coast at all, which is usually just one.
+fn Land.copies_of(self, line: [Place]) -> List<List<Point>> {
+  whole = @bounds else return []
+  copies = turns.map(turn => line.map(place => project(place) + turn))
+  copies.filter(points => Bounds.around(points).overlaps(whole))
+}
+
+fn Land.meets_any(self, shapes: [Shape], line: [Place]) -> Bool {
+  @copies_of(line).any(points => {
     bounds = Bounds.around(points)
     shapes.any(
       shape => shape.bounds.overlaps(bounds) and shape.runs.any(run => {
@@ -122,14 +129,16 @@ pub fn Land.new(features: [Feature]) -> Land {
     }
   }
 
-  Land { polygons, shores }
+  var corners = List<Point>()
+  for shape in polygons { corners += [shape.bounds.low, shape.bounds.high] }
+  for shape in shores { corners += [shape.bounds.low, shape.bounds.high] }
+  Land { polygons, shores, bounds: if corners.is_empty() { none } else { Bounds.around(corners) } }
 }
 
 pub fn Land.covers(self, place: Place) -> Bool {
-  point = project(place)
-  turns.any(turn => @polygons.any(polygon => polygon.encloses(point + turn)))
+  @copies_of([place]).any(points => @polygons.any(polygon => polygon.encloses(points[0])))
 }
 
 // Whether the line through these places crosses or touches land's edge, or else a shore line.
-pub fn Land.edge_meets(self, line: [Place]) -> Bool { meets_any(@polygons, line) }
-pub fn Land.shore_meets(self, line: [Place]) -> Bool { meets_any(@shores, line) }
+pub fn Land.edge_meets(self, line: [Place]) -> Bool { @meets_any(@polygons, line) }
+pub fn Land.shore_meets(self, line: [Place]) -> Bool { @meets_any(@shores, line) }

@@ -1,5 +1,5 @@
 #!/bin/sh
-# Runs the built program on many readings, a long coast, and the widest and thinnest views.
+# Runs the built program on many readings, a long coast, many voyages, and extreme views.
 set -e
 
 awk 'BEGIN {
@@ -21,4 +21,17 @@ grep -q '^reversal.svg: 100.0% reversing' summary
 for view in -180,-85,180,85 0,0,360,0.001 60,-85,60.002,85 60,0,60.002,0.001; do
   "$PROGRAM" winds.csv --coast coast.json -o maps --size 100 --view "$view" > summary
   grep -q '^reversal.svg: 100.0% reversing' summary
+done
+
+# Two hundred voyages crowd the sea beside that coast, and one more has 5,000 stops.
+awk 'BEGIN {
+  print "voyage,harbor,lat,lon"
+  for (i = 1; i <= 200; i++) printf "V%d,,%f,62\nV%d,,10.1,60\n", i, 11 + i / 100, i
+  for (i = 0; i < 5000; i++) printf "Long,,%f,49\n", 5 - i / 500
+}' > voyages.csv
+for view in 35,-20,85,30 0,11,360,11.002 60,-85,60.002,85; do
+  "$PROGRAM" winds.csv --coast coast.json --voyages voyages.csv -o maps --size 16 --view "$view" \
+    > summary
+  test "$(grep -c '^  Winter: out in ' summary)" = 201
+  grep -q '^  Summer: out stopped by headwind after 0 km, home in 4.2 days$' summary
 done
