@@ -30,14 +30,14 @@ pub fn is_calm(air: Wind, limit: CalmLimit) -> Bool {
 }
 
 spec fn dot(a: Wind, b: Wind) -> Int { a.east * b.east + a.north * b.north }
-spec fn blows(air: Wind, limit: Int) -> Bool { dot(air, air) > (limit - 1) * (limit - 1) }
+pub spec fn blows(air: Wind, limit: Int) -> Bool { dot(air, air) > (limit - 1) * (limit - 1) }
 spec fn cross(a: Wind, b: Wind) -> Int { a.east * b.north - a.north * b.east }
 
 // The claims' angles are worked out from degrees, so that they owe nothing to the slopes above.
 // Both parts are in billionths.
-data Angle { cosine: Int, sine: Int }
+pub data Angle { cosine: Int, sine: Int }
 
-fn Angle.of_degrees(degrees: F64) -> Angle {
+pub fn Angle.of_degrees(degrees: F64) -> Angle {
   [some(cosine), some(sine)] = [degrees.to_radians().cos(), degrees.to_radians().sin()].map(
     part => (part * 1e9).round().to_int()
   ) else panic("an angle is finite")
@@ -50,7 +50,7 @@ const nearly_reversing = Angle.of_degrees(119.499)
 const just_reversing = Angle.of_degrees(119.501)
 
 // The sine of `angle` minus the turn isn't negative, whichever way the wind turns.
-spec fn turns_at_most(a: Wind, b: Wind, angle: Angle) -> Bool {
+pub spec fn turns_at_most(a: Wind, b: Wind, angle: Angle) -> Bool {
   angle.sine * dot(a, b) - angle.cosine * cross(a, b).abs() >= 0
 }
 

@@ -155,6 +155,7 @@ fn run(options: Options) {
       and (options.view is none or options.view == plan.area)
   }
 
+  claim before sailing.trips(_, _, reach, calm) { reach == options.reach and calm == options.calm }
   claim if fails :bad_input(_) { save never called }
   claim if succeeds { save never failed }
   claim if succeeds { save(name: "reversal.svg") returned _ }

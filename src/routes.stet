@@ -44,6 +44,14 @@ fn day_ends_of(trip: Trip, way: Way, area: View) -> List<Vec2<F64>> {
 }
 
 fn arrivals(trips: [Trip], area: View) -> List<Route> {
+  // A route is of a voyage that arrives, and has just the ways that do.
+  claim every route in result {
+    trips.get(route.number - 1) is some(trip)
+      and (trip.out.stopped_by is none or trip.home.stopped_by is none)
+      and route.ways.has(:out) == (trip.out.stopped_by is none)
+      and route.ways.has(:home) == (trip.home.stopped_by is none)
+  }
+
   var found = List<Route>()
   for at, trip in trips {
     ways = trip.ways_arriving()

@@ -1,7 +1,7 @@
 // Sails voyages on a season's winds. These are blended at each step's own middle, and not read off
 // a map, so that the results owe nothing to its size or its view.
 import ./blend { Estimate, ReachKm, Survey }
-import ./change { CalmKnots, CalmLimit }
+import ./change { Angle, CalmKnots, CalmLimit, blows, turns_at_most }
 import ./globe { Place }
 import ./legs { Leg }
 import ./readings { Season }
@@ -29,8 +29,36 @@ const headwind_slope = 1_697_660
 const half_pace_slope = 114_577_000
 const slope_unit = 1_000_000
 
+// The claims' angles are worked out from degrees, so that they owe nothing to those slopes.
+const just_headwind = Angle.of_degrees(59.499)
+const just_past_headwind = Angle.of_degrees(59.501)
+const just_half_pace = Angle.of_degrees(89.499)
+const just_past_half_pace = Angle.of_degrees(89.501)
+
 // `ahead` is a wind from dead ahead, of any speed.
 fn pace(found: Estimate?, ahead: Wind, limit: CalmLimit) -> Pace {
+  claim (result == :stopped(:blank)) == (found is none)
+  claim if found is some(blended) {
+    (result == :stopped(:calm)) == not blows(blended.wind, limit)
+  }
+
+  // The lines are at 59.5 and 89.5 degrees off the bow, to a thousandth of a degree.
+  claim if found is some(blended) and result == :stopped(:headwind) {
+    turns_at_most(blended.wind, ahead, just_past_headwind)
+  }
+
+  claim if found is some(blended) and result is :half | :full {
+    not turns_at_most(blended.wind, ahead, just_headwind)
+  }
+
+  claim if found is some(blended) and result == :half {
+    turns_at_most(blended.wind, ahead, just_past_half_pace)
+  }
+
+  claim if found is some(blended) and result == :full {
+    not turns_at_most(blended.wind, ahead, just_half_pace)
+  }
+
   air = found?.wind else return :stopped(:blank)
   if change.is_calm(air, limit) { return :stopped(:calm) }
 
@@ -52,7 +80,29 @@ fn hours_at_full_pace(step: Leg, found: Estimate?) -> F64 {
   step.km / (min(air.knots() / 3.0, max_knots) * km_per_nautical_mile)
 }
 
+// A step has a wind, which is neither calm nor a headwind.
+spec fn is_fair(step: Leg, survey: Survey, limit: CalmLimit) -> Bool {
+  wind_for(step, survey) is some(found)
+    and blows(found.wind, limit)
+    and not turns_at_most(found.wind, dead_ahead(step), just_headwind)
+}
+
+// Only fair steps are sailed, and a dhow arrives just if it has sailed them all.
+spec fn is_sound(passage: Passage, steps: [Leg], survey: Survey, limit: CalmLimit) -> Bool {
+  passage.hours.size <= steps.size
+    and (passage.stopped_by is none) == (passage.hours.size == steps.size)
+    and every at in 0..passage.hours.size { is_fair(steps[at], survey, limit) }
+}
+
 fn sail(steps: [Leg], survey: Survey, limit: CalmLimit) -> Passage {
+  claim is_sound(result, steps, survey, limit)
+
+  // It's stopped only by the next step, and for that step's own reason.
+  claim if result.stopped_by is some(hindrance) {
+    steps.get(result.hours.size) is some(next)
+      and pace(wind_for(next, survey), dead_ahead(next), limit) == :stopped(hindrance)
+  }
+
   var hours = List<F64>(), km = 0.0
   for step in steps {
     found = wind_for(step, survey)
@@ -76,6 +126,9 @@ fn steps_of(voyage: Voyage, way: Way) -> List<Leg> {
 }
 
 fn Trip.new(voyage: Voyage, survey: Survey, limit: CalmLimit) -> Trip {
+  claim is_sound(result.out, steps_of(voyage, :out), survey, limit)
+  claim is_sound(result.home, steps_of(voyage, :home), survey, limit)
+
   Trip {
     voyage,
     out: sail(steps_of(voyage, :out), survey, limit),
@@ -85,6 +138,13 @@ fn Trip.new(voyage: Voyage, survey: Survey, limit: CalmLimit) -> Trip {
 
 pub fn trips(fleet: [Voyage], season: Season, reach: ReachKm, calm: CalmKnots) -> List<Trip>
     uses nothing {
+  claim result.size == fleet.size
+
+  // Each voyage is sailed as if it were the only one.
+  claim every at, trip in result {
+    identical(trip, Trip(fleet[at], Survey(season.readings, reach), change.calm_limit(calm)))
+  }
+
   survey = Survey(season.readings, reach)
   fleet.map(voyage => Trip(voyage, survey, change.calm_limit(calm)))
 }
