@@ -74,6 +74,8 @@
 - It's the angle between the wind and the bow that's rounded, not each bearing. A half rounds up.
 - In the printed results, a control character or a direction mark in a name is shown as U+FFFD.
 - A voyage that arrives only on the way home has its days counted from its last stop.
+- Where a day's sailing is shorter on the map than its mark, as in a view of the world, marks merge.
 - Routes lie over the land, and under whirls and the arrows at sea, so that they hide neither.
+- In the list, a long name wraps onto more lines, at its spaces if it can.
 - A voyage's number goes where it hides least: on the part of its line that's in view, or else a
   little way off, on a thin line. In a crowd, numbers can overlap each other or a harbor's name.
