@@ -21,10 +21,11 @@
 10. Every label on the border is whole, and arrows, whirls and words can be seen.
 11. Every harbor in view has its dot at its true place. Its name is either on the map and clear of
     all other names and dots, or reported as left out. Every map of a run places the names alike.
-12. A dhow never sails a step that's blank, calm or into a headwind, nor over land outside a harbor's
-    30 km. Only voyages that arrive are drawn.
+12. A dhow never sails a step that's blank, calm or into a headwind, nor over land outside a
+    harbor's 30 km. Only voyages that arrive are drawn.
 13. A voyage's results never depend on `--size`, `--view`, `--seed` or other voyages.
-14. Voyages never change the view, the paint, the harbors, the maps' printed lines or the reversal map.
+14. Voyages never change the view, the paint, the harbors, the maps' printed lines or the reversal
+    map.
 15. No wind arrow's shaft crosses land's edge, a lake's included. On the reversal map, such an
     arrow's partner is left out too.
 
@@ -67,8 +68,8 @@
 - Seasons' names are compared exactly, apart from spaces of any kind around them.
 - A run replaces maps of the same names, one at a time, and leaves other files. It never replaces
   one of its inputs.
-- A refusal counts rows as a spreadsheet does, so the header is row 1. A row of empty cells is skipped.
-- A stop with only one of a latitude and a longitude is refused, and so is one with no voyage's name.
+- A refusal counts rows as a spreadsheet does, so the header is row 1. An empty row is skipped.
+- A stop with only one of a latitude and a longitude is refused, as is one with no voyage's name.
 - A harbor's 30 km are measured along the leg that starts or ends there, and don't carry over to the
   next leg. A stop that's given by a harbor's coordinates has none.
 - It's the angle between the wind and the bow that's rounded, not each bearing. A half rounds up.
@@ -78,4 +79,5 @@
 - Routes lie over the land, and under whirls and the arrows at sea, so that they hide neither.
 - In the list, a long name wraps onto more lines, at its spaces if it can.
 - A voyage's number goes where it hides least: on the part of its line that's in view, or else a
-  little way off, on a thin line. In a crowd, numbers can overlap each other or a harbor's name.
+  little way off, on a thin line. In a crowd, numbers can overlap each other or a harbor's name,
+  and a map that's thinner than a number cuts it.

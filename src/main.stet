@@ -16,16 +16,16 @@ import ./voyages { Voyage }
 
 // Paints each season's winds as flowing strokes, and a map of where they reverse.
 data Options {
-  readings: cli.File,  // a CSV file with the columns season, lat, lon, from and knots
-  out: cli.File,  // the folder to save the maps in
-  coast: cli.File?,  // a GeoJSON file of land, shores and named harbors
-  voyages: cli.File?,  // a CSV file of stops, with the columns voyage, harbor, lat and lon
-  view: View?,  // the maps' edges in degrees, which otherwise fit the readings
+  readings: cli.File,            // a CSV file with the columns season, lat, lon, from and knots
+  out: cli.File,                 // the folder to save the maps in
+  coast: cli.File?,              // a GeoJSON file of land, shores and named harbors
+  voyages: cli.File?,            // a CSV file with the columns voyage, harbor, lat and lon
+  view: View?,                   // the maps' edges in degrees, which otherwise fit the readings
   reach: blend.ReachKm = 600.0,  // leave blank what's farther than this from every reading
   calm: change.CalmKnots = 3.0,  // a wind slower than this is calm
-  compare: List<Text>,  // give this twice, to choose two seasons from more
+  compare: List<Text>,           // give this twice, to choose two seasons from more
   size: view.Resolution = 1500,  // pixels along a map's longer side
-  seed: Int = 1,  // chooses the noise that's smeared
+  seed: Int = 1,                 // chooses the noise that's smeared
 }
 
 Options is cli.Cli {
