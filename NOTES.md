@@ -1,10 +1,7 @@
 # Notes
 
 ## Open questions
-- Is a shore that's given as a line "land's edge", for leaving out arrows? It's taken not to be: a
-  line veils nothing, so an arrow across one keeps its head, and stays.
-- May a leg just touch land or a shore line, as when a stop's coordinates are on the very edge? It's
-  refused, which also keeps a dhow from slipping between two polygons that share an edge.
+None.
 
 ## What must always hold
 1. Winds are blended as vectors: readings on either side of north never average to south.
@@ -28,6 +25,9 @@
     map.
 15. No wind arrow's shaft crosses land's edge, a lake's included. On the reversal map, such an
     arrow's partner is left out too.
+16. A reading is set aside only under `--nearby`, and only if no place in the view is within its
+    reach.
+17. No wind on a map is faster than the top of its scale.
 
 ## Other rules
 - A place is calm if its wind is light in either season.
@@ -41,13 +41,18 @@
 - The printed shares count pixels, not area, and they count land. The reversal map's are shares of
   the classed pixels.
 - On a season's map, the paint thins to a wash in about the last tenth of the reach.
-- All seasons share one scale of speeds, which ends at the next 5 knots above the fastest reading.
+- All seasons share one scale of speeds, which ends at the next 5 knots above the fastest reading
+  that isn't set aside, or at 5 if there's none.
+- `--nearby` keeps a reading that's exactly `--reach` from the view. So that rounding can't lose it,
+  one that's farther by well under a millimeter is kept too.
+- `--nearby` sets readings aside from the maps alone. Voyages are sailed on them all, by rule 13.
 - A whirl is judged on the circle that marks it, so one that's smaller than the mark, or is cut by a
   blank, still air or the map's edge, isn't marked. Nor is wind that spirals nearly straight in or
   out, or that turns by a right angle or more from one pixel of the circle to the next. Under
   `--size 120` the circle is wider than the mark, since its radius is at least two pixels.
 - The reversal map's arrows come in pairs, and a pair is left out if either shaft would run onto a
   calm or a blank. A shaft is checked at 13 points, so it can cross a hairline between two of them.
+- A shore that's given as a line isn't land's edge, so an arrow across one stays.
 - Without `--view`, the maps show every season's readings, with a margin of half the reach, counted
   in degrees as at the equator. If they fit in a band of longitude under 180° wide, however they're
   written, the view is that band with its whole margin. Otherwise it runs from the least longitude
@@ -70,6 +75,7 @@
   one of its inputs.
 - A refusal counts rows as a spreadsheet does, so the header is row 1. An empty row is skipped.
 - A stop with only one of a latitude and a longitude is refused, as is one with no voyage's name.
+- A leg that just touches land or a shore line is refused.
 - A harbor's 30 km are measured along the leg that starts or ends there, and don't carry over to the
   next leg. A stop that's given by a harbor's coordinates has none.
 - It's the angle between the wind and the bow that's rounded, not each bearing. A half rounds up.
