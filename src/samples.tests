@@ -1,10 +1,12 @@
-// Made-up wind fields and outlines for tests.
+// Made-up wind fields, outlines and views for tests.
+import random
 import vectors { Vec2 }
 import ./blend { Estimate }
 import ./field { Field }
 import ./globe { Place }
 import ./grid
 import ./legs { Leg }
+import ./view { View }
 import ./wind { Wind }
 
 // A square field. `knots_at` is given how far east and north of the middle a pixel is, and returns
@@ -31,4 +33,23 @@ pub fn block(west: F64, south: F64, east: F64, north: F64) -> List<Place> {
 pub fn leg(from: (F64, F64), to: (F64, F64)) -> Leg {
   ends = line([from, to])
   Leg(ends[0], ends[1]) catch _ { panic("there's a course between them") }
+}
+
+pub fn any_place(edit rng: random.Rng) -> Place {
+  Place { lat: 180.0 * rng.float() - 90.0, lon: 720.0 * rng.float() - 360.0 }
+}
+
+// Its edges are whole degrees, and it may be of any size up to the whole world.
+pub fn any_view(edit rng: random.Rng) -> View {
+  (width, height) = (1 + rng.below(360), 1 + rng.below(170))
+  (west, south) = (rng.below(721 - width) - 360, rng.below(171 - height) - 85)
+  View { west: F64(west), south: F64(south), east: F64(west + width), north: F64(south + height) }
+}
+
+// Evenly spaced places all over a view, with its edges and corners.
+pub fn lattice(area: View, steps: Size) -> List<Place> {
+  List.filled_by((steps + 1) * (steps + 1), index => Place {
+    lat: area.south + (area.north - area.south) * F64(index / (steps + 1)) / F64(steps),
+    lon: area.west + (area.east - area.west) * F64(index % (steps + 1)) / F64(steps),
+  })
 }

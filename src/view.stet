@@ -108,3 +108,18 @@ pub fn View.place_at(self, point: Vec2<F64>) -> Place {
   up = top - point.y * (top - northing(@south))
   Place { lat: up.to_radians().sinh().atan().to_degrees(), lon: @west + point.x * (@east - @west) }
 }
+
+// The place in the view, edges included, that's nearest to `place` over the globe.
+pub fn View.nearest_to(self, place: Place) -> Place {
+  // The same meridian is the nearest at every latitude.
+  turns = ((place.lon - (@west + @east) / 2.0) / 360.0).round()
+  lon = (place.lon - 360.0 * turns).clamp(@west, @east)
+
+  // Meridians converge, so this one passes closest on the poleward side of the place. From over 90
+  // degrees away, that's beyond the pole, and then either end of the edge may be the nearer.
+  (up, across) = (place.lat.to_radians(), (place.lon - lon).to_radians())
+  abreast = up.sin().atan2(up.cos() * across.cos()).to_degrees()
+  candidates = [abreast.clamp(@south, @north), @south, @north].map(lat => Place { lat, lon })
+  candidates.min_by(candidate => (candidate.position() - place.position()).length_squared())
+    else panic("there are three candidates")
+}

@@ -1,3 +1,6 @@
+import random
+import ./samples
+
 const ocean = View { west: 30.0, south: -20.0, east: 90.0, north: 30.0 }
 
 test "north is up and east is right" {
@@ -86,5 +89,45 @@ test "a fitted view shows every place within 85 degrees of the equator" (places:
     expect [-720.0, -360.0, 0.0, 360.0, 720.0].any(
       shift => area.west <= place.lon + shift <= area.east
     )
+  }
+}
+
+fn nearest(area: View, lat: F64, lon: F64) -> (F64, F64) {
+  found = area.nearest_to(Place { lat, lon })
+  (found.lat.round_to(2), found.lon.round_to(2))
+}
+
+test "a place in the view is its own nearest, however it's written" {
+  expect nearest(ocean, 12.0, each(45.0, -315.0)) == (12.0, 45.0)
+  far_west = View { west: -360.0, south: -5.0, east: -350.0, north: 5.0 }
+  expect nearest(far_west, 5.0, each(-360.0, 0.0, 360.0)) == (5.0, -360.0)
+}
+
+test "from outside, the nearest place is on an edge or at a corner" {
+  expect nearest(ocean, each(31.0, 90.0), 45.0) == (30.0, 45.0)
+  expect nearest(ocean, each(-21.0, -90.0), 45.0) == (-20.0, 45.0)
+  expect nearest(ocean, 0.0, each(20.0, 350.0)) == (0.0, 30.0)
+  expect nearest(ocean, -25.0, 95.0) == (-20.0, 90.0)
+}
+
+test "the nearest place on a side is toward the pole" {
+  arctic = View { west: 0.0, south: 55.0, east: 20.0, north: 80.0 }
+  expect nearest(arctic, 70.0, 62.0) == (74.86, 20.0)
+}
+
+test "from the far side of the world, the nearest corner may be in the other hemisphere" {
+  southern = View { west: 0.0, south: -80.0, east: 10.0, north: 20.0 }
+  expect nearest(southern, 10.0, 170.0) == (-80.0, 10.0)
+}
+
+test "the nearest place is in the view, and no place there is nearer" (seed: Int) {
+  var rng = random.new(seed)
+  (area, place) = (samples.any_view(edit rng), samples.any_place(edit rng))
+  found = area.nearest_to(place)
+  expect area.west <= found.lon <= area.east and area.south <= found.lat <= area.north
+
+  least = (found.position() - place.position()).length()
+  for other in samples.lattice(area, 24) {
+    expect least <= (other.position() - place.position()).length() + 1e-14
   }
 }
