@@ -51,7 +51,7 @@ pub data Plate { svg: Text, summary: Text }
 // A blend is no faster than the fastest reading, so the scale ends at the next 5 knots above that.
 fn top_of_scale(seasons: [Season]) -> Int {
   speeds = seasons.flat_map(season => season.readings.map(reading => reading.wind.knots()))
-  fastest = speeds.max() else panic("a season has a reading")
+  fastest = speeds.max() else return 5  // --nearby can set every reading aside.
 
   // Rounding to a vector can take most of a unit off a reading's speed, as it does at 10 knots
   // from the north-east.

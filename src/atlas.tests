@@ -29,6 +29,12 @@ test "the scale ends at the next 5 knots above any season's fastest reading, wha
   }
 }
 
+test "a season with no readings adds nothing to the scale, which ends at 5 if all are so" {
+  empty = Season { name: "Empty", readings: [] }
+  expect top_of_scale([empty, season_of(0, 12.0)]) == 15
+  expect top_of_scale([empty, empty]) == 5
+}
+
 // The shafts of a map's arrows in one ink, each from its tail to its tip.
 fn shafts(plate: Plate, ink: marks.Ink) -> List<arrows.Arrow> {
   plate.svg.lines().filter_map(line => {

@@ -9,6 +9,7 @@ import ./change
 import ./coast
 import ./harbors { Harbor }
 import ./logbook
+import ./nearby
 import ./readings { Season }
 import ./sailing
 import ./view { View }
@@ -22,6 +23,7 @@ data Options {
   voyages: cli.File?,            // a CSV file with the columns voyage, harbor, lat and lon
   view: View?,                   // the maps' edges in degrees, which otherwise fit the readings
   reach: blend.ReachKm = 600.0,  // leave blank what's farther than this from every reading
+  nearby: Bool,                  // count and scale by just the readings that reach the view
   calm: change.CalmKnots = 3.0,  // a wind slower than this is calm
   compare: List<Text>,           // give this twice, to choose two seasons from more
   size: view.Resolution = 1500,  // pixels along a map's longer side
@@ -180,14 +182,16 @@ fn run(options: Options) {
     []
   }
 
+  // A voyage may leave the view, so it's sailed on all the readings, even with --nearby.
   trips = seasons.map(season => sailing.trips(fleet, season, options.reach, options.calm))
-  maps = Atlas(plan, seasons)
+  shown = if options.nearby { nearby.keep(seasons, plan.area, plan.reach) } else { seasons }
+  maps = Atlas(plan, shown)
   for harbor in maps.harbors.left_out { warn_left_out(harbor) }
 
   // A study is large, so only these two are kept.
-  first = maps.study(seasons[first_at])
-  second = maps.study(seasons[second_at])
-  for at, season in seasons {
+  first = maps.study(shown[first_at])
+  second = maps.study(shown[second_at])
+  for at, season in shown {
     plate = if at == first_at {
       maps.season_map(first, trips[at])
     } else if at == second_at {
@@ -200,7 +204,7 @@ fn run(options: Options) {
   }
 
   save(options, "reversal.svg", maps.reversal_map(first, second))
-  for line in logbook.lines(fleet, seasons, trips) { print_line(line) }
+  for line in logbook.lines(fleet, shown, trips) { print_line(line) }
 }
 
 fn report(exit_code: u8, message: Str) -> u8 {

@@ -366,6 +366,7 @@ fn check_fitted(places: [Text], wet_from: Int, size: Int, covered: Str, shares: 
 }
 
 const all_reversing = "100.0% reversing, 0.0% turning, 0.0% steady, 0.0% calm"
+const all_steady = "0.0% reversing, 0.0% turning, 100.0% steady, 0.0% calm"
 
 test "a fitted view crosses the date line" with scenarios {
   check_fitted(["-17,179", "-17,-179"], 225, 100, "100.0%", all_reversing)
@@ -380,7 +381,6 @@ test "a fitted view keeps its margin past 360 degrees" with scenarios {
 }
 
 test "readings all round the world are fitted as they're written" with scenarios {
-  all_steady = "0.0% reversing, 0.0% turning, 100.0% steady, 0.0% calm"
   check_fitted(["-15,-170", "10,-100", "10,60", "-15,170"], 45, 200, "2.6%", all_steady)
 }
 
@@ -652,5 +652,120 @@ test "each season's sheet grows to list every voyage, and its results in that se
       "&lt;Far&gt; &amp; away",
       "1,112 km: out stopped by blank after 0 km, home stopped by blank after 0 km",
     ]
+  })
+}
+
+const near_and_far = "Winter,0,45,45,12\nWinter,0,53,45,14\nWinter,15,65,45,40\n"
+  + "Summer,0,45,225,18\nSummer,15,65,225,33\nSummer,-20,45,225,9\n"
+
+const none_classed = "no pixel has a wind in both seasons"
+
+// Checks all that's printed, and the subtitles. Each season has its count of readings, and the
+// share of its map that has wind.
+fn check_counts(rows: Str, options: Str, winter: (Str, Str), summer: (Str, Str), shares: Str) {
+  with_readings(header + rows, () => {
+    expect run_command("winds.csv --out maps {options}") == CommandResult {
+      stdout: "1-winter.svg: {winter.0}, wind on {winter.1} of the map, 0 whirls\n"
+        + "2-summer.svg: {summer.0}, wind on {summer.1} of the map, 0 whirls\n"
+        + "reversal.svg: {shares}\n",
+    }
+
+    expect saved("1-winter.svg").contains("filled in from {winter.0}<")
+    expect saved("2-summer.svg").contains("filled in from {summer.0}<")
+  })
+}
+
+test "far readings are counted unless --nearby sets them aside" with scenarios {
+  (flag, winter, summer) =
+    each(("--nearby", "2 readings", "1 reading"), ("", "3 readings", "3 readings"))
+  options = "--size 40 --view 40,-5,50,5 {flag}"
+  check_counts(near_and_far, options, (winter, "89.6%"), (summer, "87.3%"), all_reversing)
+}
+
+test "a reading that reaches the view's edge is nearby, though it reaches no pixel" with scenarios {
+  rows = "Winter,0,45,45,12\nWinter,10.39,45,45,12\nWinter,0,55.39,45,12\nWinter,8,53,45,12\n"
+    + "Summer,0,45,225,12\nSummer,10.4,45,225,12\nSummer,0,55.4,225,12\nSummer,9,54,225,12\n"
+  options = "--size 16 --view 40,-5,50,5 --nearby"
+  check_counts(rows, options, ("4 readings", "88.7%"), ("1 reading", "87.5%"), all_reversing)
+}
+
+test "what's nearby is measured over the globe" with scenarios {
+  rows = "Winter,65,10,0,12\nWinter,70,62,0,12\nSummer,65,10,90,12\nSummer,70,64,90,12\n"
+  options = "--size 40 --view 0,55,20,80 --reach 1500 --nearby"
+  all_turning = "0.0% reversing, 100.0% turning, 0.0% steady, 0.0% calm"
+  check_counts(rows, options, ("2 readings", "88.2%"), ("1 reading", "88.2%"), all_turning)
+}
+
+test "a reading is nearby however its longitude is written" with scenarios {
+  rows = "Winter,0,-178,90,10\nWinter,0,-172,90,10\nWinter,0,-189,90,10\nWinter,0,0,90,10\n"
+    + "Summer,0,178,100,10\nSummer,0,-165,100,10\n"
+  options = "--size 40 --view 175,-5,185,5 --nearby"
+  check_counts(rows, options, ("3 readings", "81.3%"), ("1 reading", "74.3%"), all_steady)
+}
+
+test "a season with nothing nearby keeps its number, is blank, and is compared" with scenarios {
+  rows = "Winter,15,65,45,30\nSummer,0,45,225,10\nSummer,15,65,225,30\n"
+  options = "--size 40 --view 40,-5,50,5 --nearby {each("", "--compare Summer --compare Winter")}"
+  check_counts(rows, options, ("0 readings", "0.0%"), ("1 reading", "87.3%"), none_classed)
+}
+
+test "every reading may be set aside" with scenarios {
+  blank = ("0 readings", "0.0%")
+  check_counts(near_and_far, "--size 40 --view -40,0,-30,10 --nearby", blank, blank, none_classed)
+}
+
+test "a bad reading is refused, however far away it is" with scenarios {
+  with_readings(header + "Winter,0,45,45,12\nWinter,15,65,45,999\nSummer,0,45,225,18\n", () => {
+    expect run_command("winds.csv --out maps --size 40 --view 40,-5,50,5 --nearby")
+      == refusal("winds.csv: knots: must be 0 to 250 knots, on line 3")
+  })
+}
+
+// The knots at the end of the key's bar, which is 400 units long, going by its last label.
+fn top_of_key(name: Str) -> F64 {
+  bar = saved(name).cut_text(">Knots<").0
+  tick = bar.split_text("<g ").last() else panic("there's no label")
+  knots = numbers_between(tick, `"middle">`, "<")[0]
+  (400.0 * knots / numbers_between(tick, "translate(", ")")[0]).round()
+}
+
+test "all the seasons share a scale that ends above the fastest reading that's left"
+    with scenarios {
+  (options, top) = each(
+    ("--view 40,-5,50,5", 45),
+    ("--view 40,-5,50,5 --nearby", 20),
+    ("--view 52,-5,60,5 --nearby", 15),
+    ("--view 35,-5,50,5 --nearby", 30),  // Spring counts, though it isn't compared.
+    ("--view -40,0,-30,10 --nearby", 5),
+  )
+
+  with_readings(header + near_and_far + "Spring,0,30,90,25\n", () => {
+    expect draw("{options} --compare Winter --compare Summer").exit_code == 0
+    for name in ["1-winter.svg", "2-summer.svg", "3-spring.svg"] {
+      expect top_of_key(name) == F64(top)
+    }
+  })
+}
+
+test "the view is fitted to all the readings before any is set aside" with scenarios {
+  // No map goes near enough to the pole for the last of these to reach it.
+  with_readings(two_seasons + "Winter,89,100,45,15\n", () => {
+    whole = draw("--reach 400").stdout
+    (winter, reversal) = (saved("1-winter.svg"), saved("reversal.svg"))
+    expect whole.starts_with("1-winter.svg: 2 readings")
+    expect draw("--reach 400 --nearby").stdout == whole.replace("2 readings", "1 reading")
+    expect saved("1-winter.svg") == winter.replace("2 readings", "1 reading")
+    expect saved("reversal.svg") == reversal
+  })
+}
+
+test "voyages are sailed on the readings that are set aside too" with scenarios {
+  with_readings(trade_winds, () => {
+    check_results(westward, "--view 30,-5,40,5 --nearby", [
+      "Westward: 556 km",
+      "  Winter: out in 3.1 days, home stopped by headwind after 0 km",
+      "  Summer: out stopped by headwind after 0 km, home in 2.1 days",
+    ])
+    expect saved("1-winter.svg").contains("filled in from 0 readings<")
   })
 }
