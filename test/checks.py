@@ -43,7 +43,7 @@ def check_wash(sheet, season):
     assert 0.05 < mean(wash) / mean(full) < 0.4, sheet.title
 
 
-def check_speeds(sheet, season, top_knots):
+def check_speeds(sheet, season, top_knots, distinct_speeds=5):
     """Looks up each pixel's tint in the key. A very dark or light stroke can't keep its tint, so
     this judges the median of the pixels at each speed."""
     scale = [(knots, oklab(color)[1]) for knots, color in sheet.speed_scale()]
@@ -55,7 +55,7 @@ def check_speeds(sheet, season, top_knots):
             shown, _ = min(scale, key=lambda stop: abs(stop[1] - tint))
             errors[round(speed)].append(shown - speed)
     medians = {speed: median(found) for speed, found in errors.items() if len(found) > 100}
-    assert len(medians) >= 5
+    assert len(medians) >= distinct_speeds
     for speed, error in medians.items():
         assert abs(error) < top_knots / len(scale), (sheet.title, speed, error)
 

@@ -21,6 +21,8 @@ grep -q '^reversal.svg: 100.0% reversing' summary
 for view in -180,-85,180,85 0,0,360,0.001 60,-85,60.002,85 60,0,60.002,0.001; do
   "$PROGRAM" winds.csv --coast coast.json -o maps --size 100 --view "$view" > summary
   grep -q '^reversal.svg: 100.0% reversing' summary
+  "$PROGRAM" winds.csv --coast coast.json -o near --size 100 --view "$view" --nearby > summary
+  cmp maps/reversal.svg near/reversal.svg
 done
 
 # Two hundred voyages crowd the sea beside that coast, and one more has 5,000 stops.

@@ -10,6 +10,12 @@ def northing(lat):
     return asinh(tan(radians(lat)))
 
 
+def km_between(lat, lon, other_lat, other_lon):
+    """The angles are in radians."""
+    across = cos(lat) * cos(other_lat) * sin((lon - other_lon) / 2) ** 2
+    return 2 * 6371 * asin(sqrt(sin((lat - other_lat) / 2) ** 2 + across))
+
+
 class View(NamedTuple):
     west: float
     south: float
@@ -34,6 +40,14 @@ class View(NamedTuple):
         lat = degrees(atan(sinh(top + point[1] * (bottom - top))))
         return lat, self.west + point[0] * (self.east - self.west)
 
+    def km_from(self, lat, lon):
+        """How far a place is from the view, found by walking round its edges."""
+        if self.south <= lat <= self.north and (lon - self.west) % 360 <= self.east - self.west:
+            return 0
+        shares = [step / 1000 for step in range(1001)]
+        edges = [point for at in shares for point in ((at, 0), (at, 1), (0, at), (1, at))]
+        return min(km_between(*map(radians, (lat, lon, *self.place_at(point)))) for point in edges)
+
 
 class Season:
     def __init__(self, rows, name, view, reach_km):
@@ -50,8 +64,7 @@ class Season:
         lat, lon = map(radians, self.view.place_at(point))
         found = []
         for other_lat, other_lon, wind in self.readings:
-            across = cos(lat) * cos(other_lat) * sin((lon - other_lon) / 2) ** 2
-            share = 2 * 6371 * asin(sqrt(sin((lat - other_lat) / 2) ** 2 + across)) / self.reach_km
+            share = km_between(lat, lon, other_lat, other_lon) / self.reach_km
             if share < 1:
                 found.append((share, wind))
         return found
