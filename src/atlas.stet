@@ -48,19 +48,40 @@ pub type Study { name: Text, reading_count: Size, winds: Field, flow: Flow, text
 // A finished map, and a line about what it shows.
 pub data Plate { svg: Text, summary: Text }
 
-// A blend is no faster than the fastest reading, so the scale ends at the next 5 knots above that.
-fn top_of_scale(seasons: [Season]) -> Int {
-  speeds = seasons.flat_map(season => season.readings.map(reading => reading.wind.knots()))
-  fastest = speeds.max() else return 5  // --nearby can set every reading aside.
+fn next_5_knots_above(air: wind.Wind) -> Int {
+  claim air.is_at_most(result * wind.units_per_knot) by { wind.knots_is_close(air, result) }
 
   // Rounding to a vector can take most of a unit off a reading's speed, as it does at 10 knots
   // from the north-east.
-  whole_knots = (fastest + 1.0 / F64(wind.units_per_knot)).to_int() else panic("a speed is finite")
+  knots = air.knots() + 1.0 / F64(wind.units_per_knot)
+  whole_knots = knots.to_int() else panic("a speed is finite")
   (whole_knots + 1).round_up(5)
+}
+
+// A blend is no faster than the fastest reading, so the scale ends at the next 5 knots above that.
+fn top_of_scale(seasons: [Season]) -> Int {
+  claim every season in seasons {
+    every reading in season.readings { reading.wind.is_at_most(result * wind.units_per_knot) }
+  }
+
+  var top = 5  // --nearby can set every reading aside.
+  for season in seasons {
+    for reading in season.readings { top = max(top, next_5_knots_above(reading.wind)) }
+  }
+
+  top
+}
+
+// Whether a wind is no faster than the top of the scale.
+pub spec fn Atlas.has_room_for(self, air: wind.Wind) -> Bool {
+  air.is_at_most(@top_knots * wind.units_per_knot)
 }
 
 pub fn Atlas.new(plan: Plan, seasons: [Season]) -> Atlas uses nothing {
   claim identical(result.plan, plan)
+  claim every season in seasons {
+    every reading in season.readings { result.has_room_for(reading.wind) }
+  }
 
   (width, height) = plan.area.pixels(plan.resolution)
   Atlas {
@@ -104,6 +125,13 @@ pub fn Atlas.study(self, season: Season) -> Study uses nothing {
   // Each wind is the blend of this season's readings at that pixel, so its speed is right too.
   claim every index, cell in result.winds.cells {
     identical(cell, Survey(season.readings, @plan.reach).estimate(@position(index)))
+  }
+
+  // A scale that holds the readings holds every pixel's wind.
+  claim if every reading in season.readings { @has_room_for(reading.wind) } {
+    every cell in result.winds.cells {
+      if cell is some(found) { @has_room_for(found.wind) }
+    }
   }
 
   // The strokes and the arrows follow those same winds.

@@ -1,6 +1,7 @@
 // Fills in the wind between readings, as a weighted mean of the vectors that are within reach.
 import vectors { Vec3 }
 import ./globe
+import ./lengths
 import ./readings { Reading }
 import ./wind { Wind }
 
@@ -56,6 +57,10 @@ fn weight(station: Station, reach: F64, point: Vec3<F64>) -> Weight {
   (falloff(distance_squared / (reach * reach)) * F64(full_weight)).to_int_clamped(1, full_weight)
 }
 
+pub spec fn Survey.is_at_most(self, limit: Int) -> Bool {
+  every station in @stations { station.wind.is_at_most(limit) }
+}
+
 // Returns none where no reading is within reach.
 pub fn Survey.estimate(self, point: Vec3<F64>) -> Estimate? {
   claim (result is none) == every station in @stations { not is_within(station, @reach, point) }
@@ -80,6 +85,11 @@ pub fn Survey.estimate(self, point: Vec3<F64>) -> Estimate? {
     }
   }
 
+  // The blend is no faster than the fastest reading.
+  claim every limit: Int {
+    if result is some(found) and @is_at_most(limit) { found.wind.is_at_most(limit) }
+  }
+
   var total: i128 = 0, east: i128 = 0, north: i128 = 0
   for at, station in @stations {
     // Weights can't cancel each other out.
@@ -100,7 +110,20 @@ pub fn Survey.estimate(self, point: Vec3<F64>) -> Estimate? {
       }
     }
 
+    invariant every limit: Int {
+      if @is_at_most(limit) { lengths.is_at_most(east, north, total * limit) }
+    }
+
     share = weight(station, @reach, point)
+    spec (x, y) = (station.wind.east, station.wind.north)
+    prove every limit: Int {
+      if @is_at_most(limit) {
+        lengths.is_at_most(east + share * x, north + share * y, (total + share) * limit)
+      }
+    } by {
+      lengths.sum_stays_short((east, north), total, x, y, share, limit)
+    }
+
     total += share
     east += share * station.wind.east
     north += share * station.wind.north
@@ -109,5 +132,11 @@ pub fn Survey.estimate(self, point: Vec3<F64>) -> Estimate? {
   if total == 0 { return none }
 
   mean = Wind { east: Int(east / total), north: Int(north / total) }
+  prove every limit: Int {
+    if @is_at_most(limit) { mean.is_at_most(limit) }
+  } by {
+    lengths.mean_stays_short(east, north, total, limit)
+  }
+
   Estimate { wind: mean, support: F32(F64(total) / F64(full_weight)) }
 }

@@ -126,6 +126,7 @@ fn print_line(line: Str) {
 fn save(options: Options, name: Str, plate: Plate) {
   claim before io.save(target, _, _) { last is_input(path: target) returned false }
   claim if succeeds { io.save returned _ }
+  claim if fails { fails :write_failed(_) }
 
   path: Path = "{options.out.path()}/{name}"
   {
@@ -158,6 +159,25 @@ fn run(options: Options) {
   }
 
   claim before sailing.trips(_, _, reach, calm) { reach == options.reach and calm == options.calm }
+
+  // Readings are set aside only under --nearby, and never from a voyage.
+  claim before Atlas.new(plan, given) {
+    last read_seasons returned whole
+      and identical(
+        given,
+        if options.nearby { nearby.keep(whole, plan.area, plan.reach) } else { whole },
+      )
+  }
+
+  claim before sailing.trips(_, sailed, _, _) {
+    last read_seasons returned whole and any season in whole { identical(season, sailed) }
+  }
+
+  // Each season that's mapped is one of those that the scale was chosen for.
+  claim before Atlas.study(used, studied) {
+    every reading in studied.readings { used.has_room_for(reading.wind) }
+  }
+
   claim if fails :bad_input(_) { save never called }
   claim if succeeds { save never failed }
   claim if succeeds { save(name: "reversal.svg") returned _ }

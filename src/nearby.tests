@@ -1,6 +1,6 @@
 import random
 import ./blend { Survey }
-import ./readings { Reading }
+import ./globe { Place }
 import ./samples
 import ./wind { Wind }
 

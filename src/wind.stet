@@ -2,6 +2,7 @@
 // winds are exact. That keeps the bearing of the faintest wind that --calm can let through to a
 // hundredth of a degree.
 import vectors { Vec2, vec2 }
+import ./lengths
 
 pub const units_per_knot = 1_000_000
 
@@ -28,6 +29,24 @@ pub fn Wind.blowing_from(bearing: Bearing, knots: Knots) -> Wind {
 }
 
 pub fn Wind.knots(self) -> F64 { @on_map().length() }
+
+// Whether the wind's exact speed is no more than `limit`, in units.
+pub spec fn Wind.is_at_most(self, limit: Int) -> Bool { lengths.is_at_most(@east, @north, limit) }
+
+// The rounding in `knots` is far less than a unit.
+pub proof fn knots_is_close(air: Wind, top: Int) {
+  require 0 <= top <= 1000, air.knots() + 0.5e-6 <= F64(top)
+  claim air.is_at_most(top * units_per_knot)
+
+  spec (x, y, t) = (F64(air.east), F64(air.north), F64(top) * 1e6)
+  spec limit = top * units_per_knot
+  prove top >= 1
+  prove x * x + y * y + 1e5 <= t * t
+  prove (F64(air.east * air.east) - x * x).abs() <= 1e3
+  prove (F64(air.north * air.north) - y * y).abs() <= 1e3
+  prove (F64(limit * limit) - t * t).abs() <= 1e4
+  prove F64(air.east * air.east) + F64(air.north * air.north) + 1e4 <= F64(limit * limit)
+}
 
 // The wind in knots, on a map whose y axis points down.
 pub fn Wind.on_map(self) -> Vec2<F64> { vec2(F64(@east), F64(-@north)) / F64(units_per_knot) }
