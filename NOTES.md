@@ -44,7 +44,7 @@ None.
 - All seasons share one scale of speeds, which ends at the next 5 knots above the fastest reading
   that isn't set aside, or at 5 if there's none.
 - `--nearby` keeps a reading that's exactly `--reach` from the view. So that rounding can't lose it,
-  one that's farther by well under a millimeter is kept too.
+  one that's up to half a millimeter farther may be kept too.
 - `--nearby` sets readings aside from the maps alone. Voyages are sailed on them all, by rule 13.
 - A whirl is judged on the circle that marks it, so one that's smaller than the mark, or is cut by a
   blank, still air or the map's edge, isn't marked. Nor is wind that spirals nearly straight in or
