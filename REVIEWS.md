@@ -83,3 +83,61 @@ These look deliberate, but could hurt a user.
   since their two allowances of 30 km cover the whole leg.
 - **Should a run mention old maps?** After a season is renamed, the folder holds both 1-kaskazi.svg
   and the earlier 1-north-east-monsoon.svg, which could be printed by mistake.
+
+## 2027-01-08, second review, at a8ce0b6
+The code is the same as above, so I looked where that review didn't. I tried:
+- `--size 8000` with two seasons and with three. Chromium and librsvg drew the 287 MB map whole.
+- 800 made-up storms whose direction was known. None was marked twice or the wrong way round. Those
+  that went unmarked had a calm eye, or were marked at a larger `--size`. 600 were run again on one
+  core with their rows shuffled, and gave the same map.
+- Marks on land, in the ticket's view and in a view of the world, and long titles in capitals.
+- Harbors exactly on an edge past 180°, and 30,000 harbors' warnings with a slow reader.
+- 365 seasons, a voyage of 100,000 stops, and 2,000 voyages along a coast of 694,000 corners.
+- Repeated options, odd output folders, a full standard error, and more of spreadsheets' habits.
+
+Nothing panicked, and I saw no wrong wind or class. There are three more bugs, and all are small.
+Names in Chinese or in Georgia are still unseen, since neither font is installed.
+
+### Bugs, worst first
+**6. In a view of the world, days' marks hide a voyage's only arrowhead.**
+
+    tmp/main example/winds.csv --coast example/coast.geojson --voyages example/voyages.csv \
+      --view -180,-70,180,70 -o tmp/maps
+
+README.md gives each voyage that arrives a pink line, and arrowheads for the ways that it arrives.
+NOTES.md lets days' marks merge, but by rule 10 arrows can be seen. On the north-east monsoon's map,
+all four lines are white, and in both renderers none of the pink of Muscat to Zanzibar's arrowhead
+shows. So the map doesn't say which way that dhow sailed. Only the corners of the other three show.
+
+**7. With three seasons, the largest size takes 8 GB of memory.**
+
+    { cat example/winds.csv; sed -n 's/^North-east monsoon/Between/p' example/winds.csv; } > three.csv
+    tmp/main three.csv --coast example/coast.geojson --size 8000 -o tmp/maps \
+      --compare "North-east monsoon" --compare "South-west monsoon"
+
+README.md says that the largest size takes 6 GB, and allows "two seasons or more". This run peaked
+at 8.1 GB, which is more than an 8 GB machine has to spare. The example's two seasons took 6.0 GB.
+
+**8. A reading's refusal doesn't count rows as a spreadsheet does.**
+
+    printf 'season,lat,lon,from,knots,note\nA,0,50,0,10,"a\nb\nc"\nB,0,50,180,999,\n' > notes.csv
+    tmp/main notes.csv -o tmp/maps
+
+By NOTES.md it should name row 3. It says "on line 5", which in a longer sheet is some other
+reading's row. NOTES.md also has an empty row skipped, but among the readings a line of one space is
+refused, as having "a different number of cells than the header".
+
+### For the owner to decide
+- **Should a second `--coast` be refused?** Only the last is read, and nothing says so. With an
+  island from 54,4 to 56,6 in isle.json, a leg from 7°N 57°E to 3°N 53°E is refused as on land. Add
+  `--coast example/coast.geojson` after it, and the island is gone and the leg takes "2.6 days".
+- **Should arrows and whirls on land be readable?** Rule 10 makes no exception for land. In the
+  ticket's `--view 38,-10,42,-2 --nearby`, with the example's coast, the south-west monsoon's 26
+  arrows on land all but vanish: about 1.1 to 1, against 3 to 1 at sea. A whirl over India had 1.13
+  to 1 in a 10-knot wind, and only its hue picked it out, so bug 1 isn't confined to fast winds.
+- **Should the list of voyages have a limit, or a sheet of its own?** Each voyage adds 50 units to
+  the sheet, so 30 of them about double its height. With 700 it's 36,522 tall, and librsvg draws it
+  only if it's scaled down: at its own size, it fails with "InvalidSize". README.md speaks of 2,000.
+- **Should ditto marks be caught?** If two rows running have a bare `"` in a last column of notes,
+  the second row's reading is lost without a word, as part of the first one's note. That's correct
+  CSV, and a spreadsheet would have quoted them, but a file that's typed by hand may not.
