@@ -21,6 +21,16 @@ def pointer_from(function, *arguments):
     return function(*arguments)
 
 
+def luminance(color):
+    r, g, b = (v / 3294.6 if v <= 10 else ((v / 255 + 0.055) / 1.055) ** 2.4 for v in color)
+    return 0.2126 * r + 0.7152 * g + 0.0722 * b
+
+
+def contrast(light, dark):
+    """As WCAG measures it. Text is readable from 4.5."""
+    return (luminance(light) + 0.05) / (luminance(dark) + 0.05)
+
+
 class Picture:
     def __init__(self, cairo, surface):
         cairo.cairo_surface_flush(surface)

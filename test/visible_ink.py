@@ -9,21 +9,11 @@ from statistics import mean
 
 import model
 from checks import check_arrows, check_whirls, draw
-from renderers import RENDERERS
+from renderers import RENDERERS, contrast, luminance
 from sheets import Sheet, numbers, outlines, texts
 
 # At this zoom, the thinnest mark covers whole pixels.
 ZOOM = 2
-
-
-def luminance(color):
-    r, g, b = (v / 3294.6 if v <= 10 else ((v / 255 + 0.055) / 1.055) ** 2.4 for v in color)
-    return 0.2126 * r + 0.7152 * g + 0.0722 * b
-
-
-def contrast(light, dark):
-    """As WCAG measures it. Text is readable from 4.5."""
-    return (luminance(light) + 0.05) / (luminance(dark) + 0.05)
 
 
 def color_at(picture, x, y):
