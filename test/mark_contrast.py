@@ -13,6 +13,14 @@ from renderers import RENDERERS, contrast
 from sheets import Sheet, numbers, outlines
 
 EXAMPLE = Path(__file__).resolve().parent.parent / "example"
+ZOOM = 2
+
+# Contrast depends on nothing but luminance, so these waves from black to white stand for any paint.
+GRAYS = """
+<linearGradient id="grays" gradientUnits="userSpaceOnUse" x2="53" y2="17" spreadMethod="reflect">
+<stop stop-color="black"/><stop offset="1" stop-color="white"/></linearGradient>
+<rect width="100%" height="100%" fill="url(#grays)"/>
+"""
 
 
 def cross_sections(sheet):
@@ -31,20 +39,24 @@ def cross_sections(sheet):
             yield "whirl", center + 20 * outward, outward
 
 
-def check_contrast(path, kinds, zoom=2):
-    """`kinds` are the marks that the map has to have. Harbors are left off, as they go on top."""
+def check_contrast(path, kinds, paint=None):
+    """`kinds` are the marks that the map has to have, and `paint` takes the place of its own.
+    Harbors are left off, as they go on top."""
     sheet = Sheet(path)
     sections = list(cross_sections(sheet))
     assert {kind for kind, *_ in sections} == kinds, sheet.title
     svg = re.sub('<g class="harbor".*?</g>', "", Path(path).read_text(), flags=re.S)
+    if paint:
+        svg, count = re.subn("<g class='paint'.*?</g>", paint, svg, flags=re.S)
+        assert count == 1
     Path("marked.svg").write_text(svg)
     Path("bare.svg").write_text(re.sub("<path class='(arrow|whirl).*?/>", "", svg))
-    size = [round(side * zoom) for side in sheet.size]
+    size = [round(side * ZOOM) for side in sheet.size]
     for render in RENDERERS:
         marked, bare = render("marked.svg", *size), render("bare.svg", *size)
         for kind, middle, across in sections:
             points = (complex(*sheet.corner) + middle + across * step / 4 for step in range(-12, 13))
-            pixels = {(int(at.real * zoom), int(at.imag * zoom)) for at in points}
+            pixels = {(int(at.real * ZOOM), int(at.imag * ZOOM)) for at in points}
             ratios = [contrast(marked.color(*at), bare.color(*at)) for at in pixels]
             best = max(max(ratios), 1 / min(ratios))
             assert best >= 3, (render.__name__, sheet.title, kind, middle, round(best, 2))
@@ -76,3 +88,41 @@ shutil.copy(EXAMPLE / "coast.geojson", "coast.json")
 rows = (EXAMPLE / "winds.csv").read_text().splitlines()[1:]
 draw(rows, "--size 300 --view 38,-10,42,-2 --nearby --coast coast.json")
 check_contrast("maps/2-south-west-monsoon.svg", {"pale"})
+
+# Here the marks are on every gray, at sea, on land, in a lake, and under or over whatever else is
+# drawn. In winter a shore line runs along a row of arrows at sea, and a route along one on land.
+rows = ["Winter,0,56,90,12", *storm("Storms", 0, 52, 29), *storm("Storms", 0, 60, 4)]
+features = [
+    ("", "Polygon", [[[56, -3], [63, -3], [63, 3], [56, 3]], [[57, 1], [59, 1], [57, 2.5]]]),
+    ("", "LineString", [[50, 1.52], [55, 1.52]]),
+    ("", "LineString", [[50, 1.6], [55, 1.6]]),
+    ("East", "Point", [60.33, 1.52]),
+    ("West", "Point", [59.83, 1.52]),
+]
+Path("coast.json").write_text(json.dumps({"type": "FeatureCollection", "features": [
+    {"type": "Feature", "properties": {"name": name}, "geometry": {"type": kind, "coordinates": at}}
+    for name, kind, at in features
+]}))
+Path("voyages.csv").write_text("voyage,harbor,lat,lon\nUpriver,East,,\nUpriver,West,,\n")
+draw(
+    rows,
+    "--size 200 --view 50,-2,62,2 --reach 800 --calm 1 --coast coast.json --voyages voyages.csv",
+)
+winter = Sheet("maps/1-winter.svg")
+middles = [complex(x * winter.extent[0], y * winter.extent[1]) for (x, y), _ in winter.arrows("pale")]
+[(start, end)] = winter.route_parts("route")
+assert any(abs(middle - (start + end) / 2) < 0.5 for middle in middles)
+for file, kinds in {
+    "1-winter": {"pale"}, "2-storms": {"pale", "whirl"}, "reversal": {"pale", "dark"},
+}.items():
+    check_contrast(f"maps/{file}.svg", kinds)
+    check_contrast(f"maps/{file}.svg", kinds, paint=GRAYS)
+
+# The key's marks are made of the same strokes as the map's, in the same order.
+storms = Sheet("maps/2-storms.svg")
+for mark in ("arrow", "whirl"):
+    on_map, in_key = (
+        [path.get("class") for path in part.iter("path") if path.get("class").startswith(mark)]
+        for part in (storms.frame, storms.root[-1])
+    )
+    assert in_key and on_map == in_key * (len(on_map) // len(in_key)), mark
