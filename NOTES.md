@@ -15,7 +15,8 @@ None.
 8. Each map is one self-contained SVG file, which Chromium and librsvg, at its default limits, draw
    whole and without seams.
 9. A fitted view shows every reading that's within 85° of the equator.
-10. Every label on the border is whole, and arrows, whirls and words can be seen.
+10. Every label on the border is whole, and words can be seen. Every wind arrow and whirl has its
+    line or its edge at a contrast of 3 to 1 or more with whatever is under it.
 11. Every harbor in view has its dot at its true place. Its name is either on the map and clear of
     all other names and dots, or reported as left out. Every map of a run places the names alike.
 12. A dhow never sails a step that's blank, calm or into a headwind, nor over land outside a
@@ -82,7 +83,8 @@ None.
 - In the printed results, a control character or a direction mark in a name is shown as U+FFFD.
 - A voyage that arrives only on the way home has its days counted from its last stop.
 - Where a day's sailing is shorter on the map than its mark, as in a view of the world, marks merge.
-- Routes lie over the land, and under whirls and the arrows at sea, so that they hide neither.
+- Routes lie over the land. Wind arrows and whirls lie over both, and over shore lines, and look the
+  same on land as at sea.
 - In the list, a long name wraps onto more lines, at its spaces if it can.
 - A voyage's number goes where it hides least: on the part of its line that's in view, or else a
   little way off, on a thin line. In a crowd, numbers can overlap each other or a harbor's name,

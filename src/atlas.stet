@@ -1,5 +1,6 @@
 // Makes the maps. They share one view, one scale of speeds, one sheet of noise and one layer of
-// harbors, which goes on last so that nothing is drawn over a name.
+// harbors, which goes on last so that nothing is drawn over a name. The wind's marks go just under
+// that, since the land would dim them, and a shore or a route that ran along one would hide it.
 import markup
 import unicode
 import vectors { Vec2, Vec3 }
@@ -150,20 +151,6 @@ fn Atlas.arrow_sites(self) -> List<Vec2<F64>> {
   arrows.sites(@plan.area.extent(chart.map_side), 96.0)
 }
 
-// The land veils the arrows that are on it, and routes go over the land. The arrows at sea then go
-// over the routes, since a route that ran along one would hide all of it.
-fn Atlas.layered(self, shafts: [arrows.Arrow], route_ink: Html?) -> List<Html> {
-  var below = List<Html>(), above = List<Html>()
-  if route_ink is some(ink) { above.push(ink) }
-  for shaft in shafts {
-    is_raised = route_ink is not none and not @land.covers(marks.place_under(shaft[0], @plan.area))
-    edit layer = if is_raised { above } else { below }
-    layer.push(marks.arrow(shaft, :pale))
-  }
-
-  below + [marks.coasts(@plan.coast, @plan.area)] + above
-}
-
 pub fn Atlas.season_map(self, study: Study, trips: [Trip] = []) -> Plate uses nothing {
   claim before Sheet.svg(drawn) {
     drawn.marks.last() is some(top) and identical(top, @harbors.ink)
@@ -198,13 +185,15 @@ pub fn Atlas.season_map(self, study: Study, trips: [Trip] = []) -> Plate uses no
 
   shafts = marks.arrows_at(sites, study.flow, @plan.area, @land)
   traced = shafts.flat_map(shaft => shaft) + found.flat_map(whirl => marks.whirl_ring(whirl, pixel))
+  route_ink = routes.ink(trips, @plan.area, @harbors.taken, traced)
   (voyages_key, extra_height) = key.voyages(trips)
   sheet = Sheet {
     title: study.name,
     subtitle: "Each stroke follows the wind, filled in from {source}",
     area: @plan.area,
     picture: paint.speeds(study.winds, study.texture, @top_knots),
-    marks: @layered(shafts, routes.ink(trips, @plan.area, @harbors.taken, traced))
+    marks: [marks.coasts(@plan.coast, @plan.area), route_ink]
+      + shafts.map(shaft => marks.arrow(shaft, :pale))
       + found.map(whirl => marks.whirl(whirl, pixel))
       + [@harbors.ink],
     key: [
@@ -287,8 +276,9 @@ pub fn Atlas.reversal_map(self, first: Study, second: Study) -> Plate uses nothi
     subtitle: "{first.name} (pale arrows) and {second.name} (dark arrows)",
     area: @plan.area,
     picture: paint.classes(changes, weave),
-    marks: @paired_arrows(first, second, changes)
-      + [marks.coasts(@plan.coast, @plan.area), @harbors.ink],
+    marks: [marks.coasts(@plan.coast, @plan.area)]
+      + @paired_arrows(first, second, changes)
+      + [@harbors.ink],
     key: key.classes(@plan.calm, @plan.reach),
   }
 

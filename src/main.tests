@@ -307,9 +307,13 @@ const counterclockwise =
 test "a cyclone is marked at its eye, turning its own way" with scenarios {
   with_readings(header + clockwise + counterclockwise, () => {
     expect draw().stdout.count(", 1 whirl\n") == 2
-    at_the_eye = "translate(599.3 600)'><path class='whirl' transform="
-    expect saved("1-winter.svg").contains("{at_the_eye}'scale(1 1)'")
-    expect saved("2-summer.svg").contains("{at_the_eye}'scale(-1 1)'")
+    for (name, scale) in [("1-winter.svg", "1 1"), ("2-summer.svg", "-1 1")] {
+      svg = saved(name)
+      at_the_eye = svg.cut_text("translate(599.3 600)'>").1 else panic("nothing is at the eye")
+      for class in ["whirl-casing", "whirl"] {
+        expect at_the_eye.cut('\n').0.contains("class='{class}' transform='scale({scale})'")
+      }
+    }
   })
 }
 

@@ -1,4 +1,7 @@
 // What's drawn in ink over the paint, in the sheet's units from the map's top left corner.
+//
+// No one color shows on all the paint, so an arrow or a whirl is a line in a casing. If the two are
+// opaque and differ by 9 to 1 or more, one of them has a contrast of 3 to 1 with any ground.
 import markup
 import vectors { Vec2, vec2 }
 import ./arrows { Arrow }
@@ -32,7 +35,7 @@ pub fn project(outline: [Place], area: View, turns: F64) -> List<Vec2<F64>> {
   outline.map(place => (area.locate(place) + shift) * extent)
 }
 
-pub fn place_under(point: Vec2<F64>, area: View) -> Place {
+fn place_under(point: Vec2<F64>, area: View) -> Place {
   area.place_at(point / area.extent(chart.map_side))
 }
 
@@ -85,7 +88,7 @@ pub fn coasts(features: [Feature], area: View) -> Html {
     }
   }
 
-  "<g class='veil'>{veil}</g>{ink}"
+  "<g class='veil'>{veil}</g>\n{ink}"
 }
 
 // The size of a pixel in the sheet's units.
@@ -105,7 +108,11 @@ pub fn whirl_symbol(spin: Spin, radius: F64) -> Html {
 
   path = "M-19.3 -5.2A20 20 0 0 1 17.3 -10m-0.5 -8.5l0.5 8.5l-8 -2.5"
     + "M19.3 5.2A20 20 0 0 1 -17.3 10m0.5 8.5l-0.5 -8.5l8 2.5"
-  "<path class='whirl' transform='scale({mirror * scale} {scale})' d='{path}'/>"
+  strokes: List<Html> = ["whirl-casing", "whirl"].map(class => {
+    "<path class='{class}' transform='scale({mirror * scale} {scale})' d='{path}'/>"
+  })
+
+  "{strokes}"
 }
 
 pub fn whirl(found: Whirl, pixel: Vec2<F64>) -> Html {
@@ -132,13 +139,10 @@ pub fn arrow(points: Arrow, ink: Ink) -> Html {
   path =
     path_through(points) + path_through([tip + back * 7.0 + barb, tip, tip + back * 7.0 - barb])
 
-  // Pale ink alone would be lost on the colors of the fastest winds.
-  shadow: Html = if ink is :pale { "<path class='arrow shadow' d='{path}'/>" } else { "" }
-  "{shadow}<path class='arrow {ink.name}' d='{path}'/>\n"
+  "<path class='arrow {ink.name}-casing' d='{path}'/><path class='arrow {ink.name}' d='{path}'/>\n"
 }
 
-// The arrow whose middle is at `site`, if there's room for one. There isn't across land's edge,
-// where the veil would cut it in two.
+// The arrow whose middle is at `site`, if there's room for one. There isn't across land's edge.
 pub fn arrow_through(site: Vec2<F64>, flow: Flow, area: View, ground: Land) -> Arrow? {
   pixel = pixel_size(flow.headings, area)
   points = try arrows.through(flow, site / pixel, arrow_length / pixel.x)

@@ -205,10 +205,10 @@ fn leaders(tags: [Tag]) -> Html {
 }
 
 // Numbers and arrowheads try to keep off the harbors, and off the points in `others`, which trace
-// the wind's marks. Returns none if no voyage that arrives is in view.
-pub fn ink(trips: [Trip], area: View, harbors: Clutter, others: [Vec2<F64>]) -> Html? {
+// the wind's marks.
+pub fn ink(trips: [Trip], area: View, harbors: Clutter, others: [Vec2<F64>]) -> Html {
   shown = arrivals(trips, area)
-  if shown.is_empty() { return none }
+  if shown.is_empty() { return "" }
 
   day_ends = shown.flat_map(route => route.day_ends)
   var taken = copy harbors, heads = List<Spot>(), tags = List<Tag>()

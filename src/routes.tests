@@ -28,7 +28,7 @@ test "days are counted outward, unless only the way home arrives" {
 
 test "a voyage that's stopped both ways isn't drawn, and the others keep their numbers" {
   stopped = "A,,0,175\nA,,0,179\nA,,0.1,175\n"
-  expect ink(sailed(stopped, 270.0), equator, empty_map(), []) is none
+  expect ink(sailed(stopped, 270.0), equator, empty_map(), []).text().is_empty()
   expect arrivals(sailed(stopped + "B,,0,175\nB,,0,179", 270.0), equator).map(route => route.number)
     == [2]
 }
@@ -61,9 +61,8 @@ test "arrowheads point each way that arrives, however little of the line is in v
   }
 }
 
-fn badge_centers(drawn: Html?) -> List<Vec2<F64>> {
-  svg = (drawn else panic("nothing is drawn")).text()
-  svg.split_text("class='number' transform='translate(").list()[1..].map(rest => {
+fn badge_centers(drawn: Html) -> List<Vec2<F64>> {
+  drawn.text().split_text("class='number' transform='translate(").list()[1..].map(rest => {
     [some(x), some(y)] =
       rest.cut(')').0.words().map(word => word.to_float()) else panic("not a point")
     vec2(x, y)

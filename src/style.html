@@ -12,10 +12,12 @@ text { fill: #2b2a33 }
 .leader { stroke: #2b2a33; stroke-width: 1 }
 .leader-halo { stroke: #efe4c9; stroke-width: 2.6 }
 .whirl { fill: none; stroke: #ffd166; stroke-width: 2.6 }
-.arrow { fill: none; stroke-width: 1.8 }
-.shadow { stroke: #1d1a2e; stroke-width: 4; stroke-opacity: 0.28 }
-.pale { stroke: #fffaf0 }
-.dark { stroke: #1d1a2e }
+.whirl-casing { fill: none; stroke: #1d1a2e; stroke-width: 5.6 }
+.arrow { fill: none }
+.pale { stroke: #fffaf0; stroke-width: 2 }
+.pale-casing { stroke: #1d1a2e; stroke-width: 4.6 }
+.dark { stroke: #1d1a2e; stroke-width: 2.6 }
+.dark-casing { stroke: #fffaf0; stroke-width: 4.6 }
 .route { fill: none; stroke: #ff6fb1; stroke-width: 3 }
 .route-casing { fill: none; stroke: #1d1a2e; stroke-width: 5.6 }
 .day { stroke: #fffaf0; stroke-width: 5.4 }

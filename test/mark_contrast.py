@@ -4,6 +4,7 @@ import json
 import re
 import shutil
 from cmath import rect
+from collections import defaultdict
 from itertools import pairwise
 from math import radians
 from pathlib import Path
@@ -39,27 +40,40 @@ def cross_sections(sheet):
             yield "whirl", center + 20 * outward, outward
 
 
+def with_only(kind, svg):
+    """Leaves out the wind's other marks, since the two arrows of a pair may cross."""
+    return re.sub(f"<path class='(?!(arrow )?{kind})(arrow|whirl).*?/>", "", svg)
+
+
+def best_contrast(marked, bare, middle, across):
+    """This looks 5 units each way, to reach the edge of an arrow's head."""
+    points = (ZOOM * (middle + across * step / 4) for step in range(-20, 21))
+    ratios = [contrast(*(each.color(at.real, at.imag) for each in (marked, bare))) for at in points]
+    return max(max(ratios), 1 / min(ratios))
+
+
 def check_contrast(path, kinds, paint=None):
     """`kinds` are the marks that the map has to have, and `paint` takes the place of its own.
     Harbors are left off, as they go on top."""
     sheet = Sheet(path)
-    sections = list(cross_sections(sheet))
-    assert {kind for kind, *_ in sections} == kinds, sheet.title
+    sections = defaultdict(list)
+    for kind, *section in cross_sections(sheet):
+        sections[kind].append(section)
+    assert sections.keys() == kinds, sheet.title
     svg = re.sub('<g class="harbor".*?</g>', "", Path(path).read_text(), flags=re.S)
     if paint:
         svg, count = re.subn("<g class='paint'.*?</g>", paint, svg, flags=re.S)
         assert count == 1
-    Path("marked.svg").write_text(svg)
-    Path("bare.svg").write_text(re.sub("<path class='(arrow|whirl).*?/>", "", svg))
     size = [round(side * ZOOM) for side in sheet.size]
     for render in RENDERERS:
-        marked, bare = render("marked.svg", *size), render("bare.svg", *size)
-        for kind, middle, across in sections:
-            points = (complex(*sheet.corner) + middle + across * step / 4 for step in range(-12, 13))
-            pixels = {(int(at.real * ZOOM), int(at.imag * ZOOM)) for at in points}
-            ratios = [contrast(marked.color(*at), bare.color(*at)) for at in pixels]
-            best = max(max(ratios), 1 / min(ratios))
-            assert best >= 3, (render.__name__, sheet.title, kind, middle, round(best, 2))
+        Path("bare.svg").write_text(with_only(None, svg))
+        bare = render("bare.svg", *size)
+        for kind in sorted(kinds):
+            Path("marked.svg").write_text(with_only(kind, svg))
+            marked = render("marked.svg", *size)
+            for middle, across in sections[kind]:
+                best = best_contrast(marked, bare, complex(*sheet.corner) + middle, across)
+                assert best >= 3, (render.__name__, sheet.title, kind, middle, round(best, 2))
 
 
 def storm(season, lat, lon, knots):

@@ -173,10 +173,11 @@ class Sheet:
         """For each whirl's mark, the point and the direction of each of its arrowheads."""
         for mark in self.frame.findall("g/path[@class='whirl']/.."):
             x, y = numbers(mark.get("transform"))
-            x_scale, y_scale = numbers(mark[0].get("transform"))
+            ring = mark.find("path[@class='whirl']")
+            x_scale, y_scale = numbers(ring.get("transform"))
             yield [
                 self.head(*((x + at.real * x_scale, y + at.imag * y_scale) for at in corners))
-                for corners in map(arc_head, mark[0].get("d").split("M")[1:])
+                for corners in map(arc_head, ring.get("d").split("M")[1:])
             ]
 
     def coasts(self, kind):
