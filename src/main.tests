@@ -509,6 +509,32 @@ test "a map never replaces the voyages" with scenarios {
   })
 }
 
+const crossed_winds = header + "Winter,5,55,45,15\nSummer,5,55,225,18\n"
+const across_isle = "Across,,7,57\nAcross,,3,53\n"
+
+test "a second coast is refused, so that no dhow sails through the first one's land"
+    with scenarios {
+  with_readings(crossed_winds, () => {
+    write_file(
+      "isle.json",
+      `{"type":"Polygon","coordinates":[[[54,4],[56,4],[56,6],[54,6],[54,4]]]}`,
+    )
+    write_coast([("Port", "Point", "[57,7]")])
+    expect sail(across_isle, "--coast isle.json --coast coast.json")
+      == refusal("--coast can't be given more than once")
+    expect read_file("maps/1-winter.svg") is none
+  })
+}
+
+test "a second file of voyages is refused" with scenarios {
+  with_readings(crossed_winds, () => {
+    write_file("more.csv", stops_header + "South,,7,55\nSouth,,3,55\n")
+    expect sail(across_isle, "--voyages more.csv")
+      == refusal("--voyages can't be given more than once")
+    expect read_file("maps/1-winter.svg") is none
+  })
+}
+
 // The maps' own lines have to come first, just as they are without voyages.
 fn check_results(stops: Str, options: Str, results: [Str]) {
   expect sail(stops, options)
