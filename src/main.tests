@@ -535,6 +535,62 @@ test "a second file of voyages is refused" with scenarios {
   })
 }
 
+table Input | kind: Str | text: Str {
+  lamu      | "coast"   | `{"type":"Feature","properties":{"name":"lamu"},"geometry":` + at_sea
+  aden      | "coast"   | `{"type":"Feature","properties":{"name":"aden"},"geometry":` + at_sea
+  north     | "voyages" | stops_header + "north,,4,55\nnorth,,6,55\n"
+  south     | "voyages" | stops_header + "south,,6,55\nsouth,,4,55\n"
+}
+
+const at_sea = `{"type":"Point","coordinates":[55,5]}}`
+
+// An option that names a file, as `--coast=FILE` if it's joined, or one that names none.
+type Given = file(input: Input, is_joined: Bool) | seed
+
+test "every file on a command line gets onto the maps, or else its option is refused" (
+  options: [Given; 3],
+) with scenarios {
+  inputs = options.filter_map(given => if given is :file(input, _) { input } else { none })
+  words = options.map(given => match given {
+    :file(input, is_joined) => "--{input.kind}{if is_joined { "=" } else { " " }}{input.name}"
+    :seed => "--seed 2"
+  })
+
+  repeated = ["coast", "voyages"].filter(kind => inputs.count(input => input.kind == kind) > 1)
+  with_readings(crossed_winds, () => {
+    for input in inputs { write_file(input.name, input.text) }
+    ran = draw(words.join(" "))
+    if ran.exit_code == 0 {
+      for input in inputs { expect saved("1-winter.svg").contains(">{input.name}<") }
+    }
+
+    if repeated is [kind] {
+      expect ran == refusal("--{kind} can't be given more than once")
+      expect read_file("maps/1-winter.svg") is none
+    } else {
+      expect ran.exit_code == 0
+    }
+  })
+}
+
+test "a file may have an option's name, and other options may still be repeated" with scenarios {
+  with_readings(crossed_winds, () => {
+    write_file("--coast", crossed_winds)
+    write_coast([("Port", "Point", "[57,7]")])
+    options = "--out=--coast -o maps --size 17 --size 16 --coast coast.json"
+    expect run_command("{options} -- --coast").exit_code == 0
+    expect saved("1-winter.svg").contains(`width="16" height="16"`)
+  })
+}
+
+test "the help offers only --compare as repeatable" with scenarios {
+  with_readings(crossed_winds, () => {
+    help = run_command("--help").stdout
+    offers = help.lines().filter(line => line.contains("repeated"))
+    expect offers.map(line => line.trim().cut(' ').0) == ["--compare"]
+  })
+}
+
 // The maps' own lines have to come first, just as they are without voyages.
 fn check_results(stops: Str, options: Str, results: [Str]) {
   expect sail(stops, options)
