@@ -29,6 +29,7 @@ None.
 16. A reading is set aside only under `--nearby`, and only if no place in the view is within its
     reach.
 17. No wind on a map is faster than the top of its scale.
+18. No coast file or voyages file is dropped without a word.
 
 ## Other rules
 - A place is calm if its wind is light in either season.
@@ -70,6 +71,8 @@ None.
   overlaps. Names are drawn over everything else, and don't avoid arrows, whirls or shores.
 - In a view of the whole world, a harbor on the edge has a dot on each side, and it's reported only
   if neither is named.
+- `--coast` or `--voyages` is refused if it's given twice, even for the same file. Any other option
+  but `--compare` takes its last value.
 - A CSV file is refused if two columns have the same name, even ones that would be ignored.
 - Seasons' names are compared exactly, apart from spaces of any kind around them.
 - A run replaces maps of the same names, one at a time, and leaves other files. It never replaces

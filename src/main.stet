@@ -45,6 +45,19 @@ type Failure = bad_input(Text) | write_failed(Text)
 // `save` is the only way to change a file.
 claim never uses files except [files.read, save]
 
+// `cli.read` keeps an option's last value, which would lose the earlier file. Its `reject_repeats`
+// covers every option, and the help calls a List repeatable, so these are counted here. A value
+// can't be mistaken for one, since one that starts with a dash has to be joined to its option.
+fn refuse_second_files() {
+  args = Env.args().map(arg => "{arg}")
+  words = args[..args.find("--") else args.size]
+  for option in ["--coast", "--voyages"] {
+    if words.count(word => word.cut('=').0 == option) > 1 {
+      fail Failure.bad_input("{option} can't be given more than once")
+    }
+  }
+}
+
 fn read_text(file: cli.File) -> Text {
   io.read_text(file.path()) catch e { fail Failure.bad_input("{e.unquoted()}") }
 }
@@ -185,6 +198,7 @@ fn run(options: Options) {
   // If nobody is reading, any other print ends the program silently, with maps still to save.
   claim never uses Console except [io.write_stdout]
 
+  refuse_second_files()
   seasons = read_seasons(options.readings)
   (first_at, second_at) = choose_pair(options.compare, seasons)
   plan = Plan {
