@@ -499,6 +499,40 @@ test "a harbor that's over 30 km inland can't be sailed to" with scenarios {
   })
 }
 
+const date_line_winds = header + "Winter,-17,180,0,12\nSummer,-17,180,180,12\n"
+
+test "land that jumps the date line is refused, in any view and with or without voyages"
+    with scenarios {
+  options = "--coast coast.json --view {each("170,-25,190,-10", "0,0,10,10")}"
+  with_readings(date_line_winds, () => {
+    write_coast([("", "Polygon", "[[[179,-18],[-179,-18],[-179,-16],[179,-16],[179,-18]]]")])
+    refused = refusal(
+      `coast.json: "features[0].geometry.coordinates[0]": has an edge from longitude 179 to -179, `
+        + "which are over 180° apart: write longitudes on past 180, or add a corner"
+    )
+    expect sail("Through,,-15,180\nThrough,,-19,180\n", options) == refused
+    expect draw(options) == refused
+    expect read_file("maps/1-winter.svg") is none
+  })
+}
+
+test "Antarctica loads, and so does land that's written on past 180" with scenarios {
+  options = "--coast coast.json --view 170,-25,190,-10"
+  with_readings(date_line_winds, () => {
+    write_coast([
+      ("", "Polygon", "[[[179,-18],[181,-18],[181,-16],[179,-16],[179,-18]]]"),
+      ("Antarctica", "Polygon", "[[[-180,-70],[0,-70],[180,-70],[180,-90],[-180,-90],[-180,-70]]]"),
+    ])
+    expect sail("Through,,-15,180\nThrough,,-19,180\n", options)
+      == refusal(`voyages.csv: voyage "Through", row 3: the leg from row 2 lies on land`)
+    check_results("Past,,-15,-178\nPast,,-19,-178\n", options, [
+      "Past: 445 km",
+      "  Winter: out in 2.5 days, home stopped by headwind after 0 km",
+      "  Summer: out stopped by headwind after 0 km, home in 2.5 days",
+    ])
+  })
+}
+
 test "a map never replaces the voyages" with scenarios {
   with_readings(trade_winds, () => {
     write_file("maps/reversal.svg", stops_header + westward)
