@@ -45,3 +45,71 @@ test "deep nesting is refused before it can use up the stack" {
   text = `{"type":"GeometryCollection","geometries":[`.repeat(50_000) + "]}".repeat(50_000)
   expect parse(text) fails json.Error { .. }
 }
+
+// Each geometry that has edges, as its type, what's written round an outline, and whether it
+// closes.
+table Shape  | kind: Str         | before: Str          | after: Str | is_ring: Bool {
+  line       | "LineString"      | ""                   | ""         | false
+  later_line | "MultiLineString" | "[{ring},"           | "]"        | false
+  island     | "Polygon"         | "["                  | "]"        | true
+  lake       | "Polygon"         | "[{ring},"           | "]"        | true
+  later_lake | "MultiPolygon"    | "[[{ring}],[{ring}," | "]]"       | true
+}
+
+// These are in hundredths of a degree, so that the test's own arithmetic is exact.
+fn is_accepted(shape: Shape, points: [(Int, Int)]) -> Bool {
+  written = points.map(((lon, lat)) => "[{F64(lon) / 100.0},{F64(lat) / 100.0}]").join(",")
+  _ = parse(geometry(shape.kind, "{shape.before}[{written}]{shape.after}")) catch e {
+    expect "{e}".ends_with("write longitudes on past 180, or add a corner")
+    return false
+  }
+
+  true
+}
+
+type Step = Int where -4 <= it <= 4
+type Nudge = Int where -1 <= it <= 1
+type Zone = Int where 0 <= it <= 6
+
+test "a coast is refused just if one of its edges could go either way round the world" (
+  steps: [(Step, Nudge, Zone); 4],
+  shift: i8,
+) {
+  shape = each(Shape.all)
+  points = steps.map(((step, nudge, zone)) => {
+    (6000 * step + nudge + Int(shift), [0, 8499, -8499, 8500, -8500, 9000, -9000][zone])
+  })
+
+  var has_one_reading = true
+  for at in 0..if shape.is_ring { 4 } else { 3 } {
+    ((lon, lat), (next_lon, next_lat)) = (points[at], points[(at + 1) % 4])
+    is_at_a_pole = lat.abs() >= 8500 and next_lat.abs() >= 8500 and lat.sign() == next_lat.sign()
+    if (lon - next_lon).abs() > 18_000 and not is_at_a_pole { has_one_reading = false }
+  }
+
+  expect is_accepted(shape, points) == has_one_reading
+}
+
+test "an edge of exactly 180 degrees is accepted wherever it starts, and a longer one isn't" {
+  for west in -36_000..18_000 by 7 {
+    expect is_accepted(:line, [(west, 0), (west + 18_000, 0), (west, 0)])
+    expect not is_accepted(:line, [(west, 0), (west + 18_001, 0)])
+  }
+}
+
+test "the edge that closes a ring counts, though it isn't written" {
+  shape = each(Shape.all)
+  expect is_accepted(shape, [(-10_000, 0), (0, 500), (10_000, 0)]) == not shape.is_ring
+}
+
+test "a long edge is accepted only if both ends are 85 degrees or more toward the same pole" {
+  (lat, other, is_allowed) =
+    each((8500, 8500, true), (8500, 9000, true), (8499, 9000, false), (9000, -9000, false))
+  (north, east) = (each(1, -1), each(18_000, -18_000))
+  expect is_accepted(:line, [(east, north * lat), (-east, north * other)]) == is_allowed
+  expect is_accepted(:line, [(east, north * other), (-east, north * lat)]) == is_allowed
+}
+
+test "harbors may be any distance apart" {
+  expect parse(geometry("MultiPoint", "[[179,0],[-179,0]]")).size == 2
+}
