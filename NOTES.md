@@ -63,6 +63,8 @@ None.
 - Maps are in Mercator's projection, and end at 85° north and south. For `--view` to cross the date
   line, write its longitudes on past 180. A view is at least 0.001° each way.
 - In a close view, the sheet is a little wider, to hold the longer latitude labels.
+- An edge's 180° of longitude are judged to 12 decimal places, so that rounding can't refuse one of
+  exactly 180°.
 - A single polygon or line with more than about 700,000 corners on or near the map loses its finest
   detail, so that librsvg can read it.
 - A harbor is drawn only if its point is in the view. One with no name gets a dot, and no warning.

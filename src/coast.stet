@@ -1,6 +1,7 @@
 // Reads the curator's coast outlines from GeoJSON (RFC 7946).
 import json
 import ./globe { Latitude, Longitude, Place }
+import ./view
 
 pub type Outline = List<Place>
 
@@ -17,10 +18,34 @@ fn read_place(position: json.Node) -> Place {
   Place { lat, lon }
 }
 
-fn read_shore(line: json.Node) -> Feature { :shore(line.list(min_items: 2, read_place)) }
+// An edge by a pole, such as Antarctica's last, is off every map whichever way it goes.
+fn could_go_either_way(from: Place, to: Place) -> Bool {
+  is_at_a_pole = min(from.lat, to.lat) >= view.max_lat or max(from.lat, to.lat) <= -view.max_lat
+
+  // A rounding error mustn't take exactly 180 degrees over the limit.
+  (to.lon - from.lon).abs().round_to(12) > 180.0 and not is_at_a_pole
+}
+
+fn read_outline(positions: json.Node, is_ring: Bool) -> Outline {
+  corners = positions.list(min_items: if is_ring { 3 } else { 2 }, read_place)
+  edge_count = if is_ring { corners.size } else { corners.size - 1 }
+  for at in 0..edge_count {
+    (from, to) = (corners[at], corners[(at + 1) % corners.size])
+    if could_go_either_way(from, to) {
+      advice: Literal = "write longitudes on past 180, or add a corner"
+      fail positions.error(
+        "has an edge from longitude {from.lon} to {to.lon}, which are over 180° apart: {advice}"
+      )
+    }
+  }
+
+  corners
+}
+
+fn read_shore(line: json.Node) -> Feature { :shore(read_outline(line, is_ring: false)) }
 
 fn read_land(polygon: json.Node) -> Feature {
-  :land(polygon.list(ring => ring.list(min_items: 3, read_place)))
+  :land(polygon.list(ring => read_outline(ring, is_ring: true)))
 }
 
 // A point is a harbor, with the name of the feature that it's in.
