@@ -457,10 +457,10 @@ fn sail(stops: Str, options: Str = "") -> CommandResult {
   draw("--voyages voyages.csv {options}")
 }
 
-// Each feature is a name, a type of geometry and its coordinates.
-fn write_coast(features: [(Str, Str, Str)]) {
+// Each feature is a name, a type of geometry and its coordinates. A name is JSON if `quote` is "".
+fn write_coast(features: [(Str, Str, Str)], quote: Str = `"`) {
   written = features.map(((name, kind, coordinates)) => {
-    "\{\"type\":\"Feature\",\"properties\":\{\"name\":\"{name}\"},"
+    "\{\"type\":\"Feature\",\"properties\":\{\"name\":{quote}{name}{quote}},"
       + "\"geometry\":\{\"type\":\"{kind}\",\"coordinates\":{coordinates}}}"
   })
 
@@ -530,6 +530,38 @@ test "Antarctica loads, and so does land that's written on past 180" with scenar
       "  Winter: out in 2.5 days, home stopped by headwind after 0 km",
       "  Summer: out stopped by headwind after 0 km, home in 2.5 days",
     ])
+  })
+}
+
+const equator_winds = header + "Winter,0,50,45,12\nSummer,0,50,225,15\n"
+
+test "a harbor's name may be a whole number, on the maps and for voyages" with scenarios {
+  features = [
+    ("7", "Point", "[51,1]"),
+    ("12", "Point", "[49,-1]"),
+    ("null", "Point", "[49,1]"),
+    ("true", "Polygon", "[[[51,-2],[52,-2],[52,-1],[51,-1],[51,-2]]]"),
+  ]
+  with_readings(equator_winds, () => {
+    write_coast(features, quote: "")
+    check_results("Run,7,,\nRun,12,,\n", "--view 47,-3,53,3 --coast coast.json", [
+      "Run: 314 km",
+      "  Winter: out in 1.8 days, home stopped by headwind after 0 km",
+      "  Summer: out stopped by headwind after 0 km, home in 1.4 days",
+    ])
+    for name in ["1-winter.svg", "2-summer.svg", "reversal.svg"] {
+      [seven, twelve, bare] = harbor_marks(name) else panic("there are three dots")
+      expect seven.contains(">7<") and twelve.contains(">12<") and not bare.contains("<text")
+    }
+  })
+}
+
+test "a harbor's name that's neither text nor a whole number is refused" with scenarios {
+  with_readings(equator_winds, () => {
+    write_coast([(`["Lamu","Amu"]`, "Point", "[50,0]")], quote: "")
+    expect draw("--coast coast.json")
+      == refusal(`coast.json: "features[0].properties.name": must be text or a whole number`)
+    expect read_file("maps/1-winter.svg") is none
   })
 }
 
