@@ -113,3 +113,49 @@ test "a long edge is accepted only if both ends are 85 degrees or more toward th
 test "harbors may be any distance apart" {
   expect parse(geometry("MultiPoint", "[[179,0],[-179,0]]")).size == 2
 }
+
+// `name` is JSON.
+fn named(name: Str, shape: Str) -> Text {
+  `{"type":"Feature","properties":{"name":` + name + `},"geometry":` + shape + "}"
+}
+
+const dots = [
+  geometry("Point", "[40,0]"),
+  geometry("MultiPoint", "[[40,0]]"),
+  `{"type":"GeometryCollection","geometries":[` + geometry("Point", "[40,0]") + "]}",
+]
+
+test "whatever a point's name is, it's kept or refused, unless it's null" (sample: json.Sample) {
+  tree = sample.tree()
+  name = tree.root()
+  features = parse(named(name.json(), dots[each(0..3)])) catch e {
+    expect e.path == "properties.name"
+    expect name.has_value() and name.as_text() is none and name.as_int() is none
+    return
+  }
+
+  [:harbor(kept, _)] = features else panic("there's one harbor")
+  match name.value() {
+    :null => expect kept == ""
+    :text(text) => expect kept == text
+    :number(number) => expect kept.to_float() == number.to_float() and not kept.has('.')
+    else => panic("the name {name.json()} was dropped")
+  }
+}
+
+test "a whole number is its digits, however it's written" (number: Int, zeros: u8) {
+  digits = if number == 0 { "0" } else { "{number}" + "0".repeat(zeros) }
+  written = each(digits, "{digits}.00", "{number}e{zeros}", "{number}.0E+{zeros}")
+  expect parse(named(written, dots[0])) == [:harbor(digits, corners[0])]
+}
+
+test "a number that isn't whole is refused, however nearly it is, and so is an endless one" {
+  name = each("7.5", "75e-1", "1e-400", "7.00000000000000000001", "1e999999999999")
+  expect parse(named(name, dots[0])) fails json.Error { path: "properties.name", .. }
+}
+
+test "the names of land and shores are ignored, whatever they are" (sample: json.Sample) {
+  shape = each(geometry("Polygon", "[{ring}]"), geometry("LineString", ring))
+  tree = sample.tree()
+  expect parse(named(tree.root().json(), shape)) == parse(shape)
+}
