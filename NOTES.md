@@ -29,7 +29,7 @@ None.
 16. A reading is set aside only under `--nearby`, and only if no place in the view is within its
     reach.
 17. No wind on a map is faster than the top of its scale.
-18. No coast file or voyages file is dropped without a word.
+18. No coast file, voyages file or harbor's name is dropped without a word.
 
 ## Other rules
 - A place is calm if its wind is light in either season.
@@ -68,6 +68,8 @@ None.
 - A single polygon or line with more than about 700,000 corners on or near the map loses its finest
   detail, so that librsvg can read it.
 - A harbor is drawn only if its point is in the view. One with no name gets a dot, and no warning.
+- A harbor's name that's a number goes by its exact value, so 700, 700.0 and 7e2 are all "700". A
+  negative one keeps its minus sign, and one that's beyond about 1.8e308 is refused as too large.
 - A name goes beside its dot, on the side away from the map's middle if it can. Otherwise it goes up
   to three lines of text away, on a thin line that crosses no name, and no dot but one that its own
   overlaps. Names are drawn over everything else, and don't avoid arrows, whirls or shores.

@@ -48,29 +48,53 @@ fn read_land(polygon: json.Node) -> Feature {
   :land(polygon.list(ring => read_outline(ring, is_ring: true)))
 }
 
-// A point is a harbor, with the name of the feature that it's in.
-fn read_features(object: json.Node, name: Str) -> List<Feature> {
+// The exact digits of a JSON number, or none if it isn't whole. 700, 700.0 and 7e2 are all "700".
+fn whole_digits(number: Str) -> Text? {
+  shortest = json.normalize(number)
+  (mantissa, exponent) = shortest.cut('e')
+  (whole, decimals) = mantissa.cut('.')
+  fraction = decimals else ""
+  zeros = try Size.of((try (exponent else "0").to_int()) - fraction.size)
+  whole + fraction + "0".repeat(zeros)
+}
+
+fn read_name(given: json.Node?) -> Text {
+  name = given else return ""
+  text: Text? = match name.value() {
+    :missing | :null => ""
+    :text(words) => words
+
+    // A few bytes of exponent could otherwise stand for gigabytes of digits.
+    :number(_) if name.as_float() is none => fail name.error("is too large a number")
+    :number(number) => whole_digits(number)
+    :bool(_) | :list(_) | :object(_) | :raw => none
+  }
+
+  text else fail name.error("must be text or a whole number")
+}
+
+// A point is a harbor, with the name of the feature that it's in, if any. Nothing else reads that.
+fn read_features(object: json.Node, name: json.Node?) -> List<Feature> {
   coordinates = object.at("coordinates")
   match object.at("type").text() {
     "FeatureCollection" => read_each(object.at("features"), name)
     "GeometryCollection" => read_each(object.at("geometries"), name)
     "Feature" if not object.at("geometry").has_value() => []
-    "Feature" =>
-      read_features(object.at("geometry"), object.at("properties").at("name").as_text() else "")
+    "Feature" => read_features(object.at("geometry"), object.at("properties").at("name"))
     "Polygon" => [read_land(coordinates)]
     "MultiPolygon" => coordinates.list(read_land)
     "LineString" => [read_shore(coordinates)]
     "MultiLineString" => coordinates.list(read_shore)
-    "Point" => [:harbor(name, read_place(coordinates))]
-    "MultiPoint" => coordinates.list(point => Feature.harbor(name, read_place(point)))
+    "Point" => [:harbor(read_name(name), read_place(coordinates))]
+    "MultiPoint" => coordinates.list(point => Feature.harbor(read_name(name), read_place(point)))
     else => fail object.at("type").error("isn't a GeoJSON type")
   }
 }
 
-fn read_each(objects: json.Node, name: Str) -> List<Feature> {
+fn read_each(objects: json.Node, name: json.Node?) -> List<Feature> {
   var features = List<Feature>()
   for object in objects.items() { features.append(read_features(object, name)) }
   features
 }
 
-pub fn parse(text: Str) -> List<Feature> { read_features(json.parse(text).root(), "") }
+pub fn parse(text: Str) -> List<Feature> { read_features(json.parse(text).root(), none) }
