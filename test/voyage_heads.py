@@ -1,0 +1,60 @@
+#!/usr/bin/env python3
+"""Renders crowded voyages, and checks that no day's mark or line covers an arrowhead."""
+import re
+import shutil
+from math import dist
+from pathlib import Path
+from statistics import mean
+
+from checks import draw
+from renderers import RENDERERS
+from sheets import Sheet
+
+EXAMPLE = Path(__file__).resolve().parent.parent / "example"
+WORLD = "--size 120 --view -180,-70,180,70 --voyages voyages.csv"
+PINK = (255, 111, 177)
+ZOOM = 2
+
+
+def colors_in(head, sheet, picture):
+    """The colors all over an arrowhead, but for its very edge."""
+    a, b, c = (complex(*sheet.corner) + corner for corner in head)
+    shares = [(i / 10, j / 10) for i in range(1, 9) for j in range(1, 10 - i)]
+    points = (ZOOM * (a + (b - a) * i + (c - a) * j) for i, j in shares)
+    return [picture.color(point.real, point.imag) for point in points]
+
+
+def check_heads(path, count):
+    """Each looks just as it would with no lines or days' marks, and is mostly pink."""
+    sheet = Sheet(path)
+    heads = sheet.route_parts("head")
+    assert len(heads) == count, (sheet.title, len(heads))
+    svg = Path(path).read_text()
+    Path("bare.svg").write_text(re.sub("<path class='(route|day|tie).*?/>", "", svg))
+    size = [round(side * ZOOM) for side in sheet.size]
+    for render in RENDERERS:
+        pictures = render(path, *size), render("bare.svg", *size)
+        for head in heads:
+            shown, bare = (colors_in(head, sheet, picture) for picture in pictures)
+            assert shown == bare, ("an arrowhead is covered", render.__name__, sheet.title, head)
+            assert mean(dist(color, PINK) < 20 for color in shown) > 0.5, (sheet.title, head)
+
+
+# In a view of the world, a day's sailing is shorter than its mark.
+Path("voyages.csv").write_text(
+    "voyage,harbor,lat,lon\nWest,,15,62\nWest,,-5,48\nEast,,15,48\nEast,,-5,62\n"
+)
+assert draw(["Winter,5,55,0,9", "Summer,5,55,180,9"], f"{WORLD} --reach 2000")[3:] == [
+    line for name in ("West", "East") for line in (
+        f"{name}: 2,707 km",
+        "  Winter: out in 20.3 days, home stopped by headwind after 0 km",
+        "  Summer: out stopped by headwind after 0 km, home in 20.3 days",
+    )
+]
+check_heads("maps/1-winter.svg", 2)
+check_heads("maps/2-summer.svg", 2)
+
+for file in ("coast.geojson", "voyages.csv"):
+    shutil.copy(EXAMPLE / file, file)
+draw((EXAMPLE / "winds.csv").read_text().splitlines()[1:], f"{WORLD} --coast coast.geojson")
+check_heads("maps/1-north-east-monsoon.svg", 4)
