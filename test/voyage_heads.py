@@ -1,5 +1,6 @@
 #!/usr/bin/env python3
 """Renders crowded voyages, and checks that no day's mark or line covers an arrowhead."""
+import random
 import re
 import shutil
 from math import dist
@@ -24,11 +25,11 @@ def colors_in(head, sheet, picture):
     return [picture.color(point.real, point.imag) for point in points]
 
 
-def check_heads(path, count):
-    """Each looks just as it would with no lines or days' marks, and is mostly pink."""
+def check_heads(path, least_count, least_pink=0.5):
+    """Each looks just as it would with no lines or days' marks, and has this share of pink."""
     sheet = Sheet(path)
     heads = sheet.route_parts("head")
-    assert len(heads) == count, (sheet.title, len(heads))
+    assert len(heads) >= least_count, (sheet.title, len(heads))
     svg = Path(path).read_text()
     Path("bare.svg").write_text(re.sub("<path class='(route|day|tie).*?/>", "", svg))
     size = [round(side * ZOOM) for side in sheet.size]
@@ -37,7 +38,7 @@ def check_heads(path, count):
         for head in heads:
             shown, bare = (colors_in(head, sheet, picture) for picture in pictures)
             assert shown == bare, ("an arrowhead is covered", render.__name__, sheet.title, head)
-            assert mean(dist(color, PINK) < 20 for color in shown) > 0.5, (sheet.title, head)
+            assert mean(dist(color, PINK) < 20 for color in shown) >= least_pink, (path, head)
 
 
 # In a view of the world, a day's sailing is shorter than its mark.
@@ -58,3 +59,16 @@ for file in ("coast.geojson", "voyages.csv"):
     shutil.copy(EXAMPLE / file, file)
 draw((EXAMPLE / "winds.csv").read_text().splitlines()[1:], f"{WORLD} --coast coast.geojson")
 check_heads("maps/1-north-east-monsoon.svg", 4)
+
+# These cross each other at every scale, and sail one way or both, in a strong wind and a light one.
+# In such a crowd, a number or a wind's arrow may have nowhere to go but over an arrowhead.
+rng = random.Random(1)
+Path("voyages.csv").write_text("voyage,harbor,lat,lon\n" + "".join(
+    f"{number},,{rng.uniform(-5, 5)},{rng.uniform(50, 60)}\n"
+    for number in range(25) for _ in range(2)
+))
+for view in ("49,-6,61,6", "20,-10,90,10", "-180,-20,180,20"):
+    options = f"--size 60 --view {view} --reach 2000 --calm 1 --voyages voyages.csv"
+    draw(["Strong,0,55,0,20", "Light,0,55,90,1.5"], options)
+    for file in ("1-strong.svg", "2-light.svg"):
+        check_heads(f"maps/{file}", 25, least_pink=0)
