@@ -30,6 +30,7 @@ None.
     reach.
 17. No wind on a map is faster than the top of its scale.
 18. No coast file, voyages file or harbor's name is dropped without a word.
+19. No day's mark or voyage's line covers an arrowhead, its own voyage's or another's.
 
 ## Other rules
 - A place is calm if its wind is light in either season.
@@ -90,6 +91,7 @@ None.
 - In the printed results, a control character or a direction mark in a name is shown as U+FFFD.
 - A voyage that arrives only on the way home has its days counted from its last stop.
 - Where a day's sailing is shorter on the map than its mark, as in a view of the world, marks merge.
+  An arrowhead that finds no room between them hides some.
 - Routes lie over the land. Wind arrows and whirls lie over both, and over shore lines, and look the
   same on land as at sea.
 - In the list, a long name wraps onto more lines, at its spaces if it can.

@@ -224,8 +224,9 @@ pub fn ink(trips: [Trip], area: View, harbors: Clutter, others: [Vec2<F64>]) -> 
   }
 
   // All the lines go first, so that where voyages share a leg, one doesn't hide another's marks.
+  // Arrowheads go over the days' marks, which can merge and leave no room between them.
   stretches = shown.flat_map(route => route.stretches)
-  "{leaders(tags)}{lines(stretches)}{arrowheads(heads)}{day_marks(day_ends)}{tags.map(tag => tag.ink())}"
+  "{leaders(tags)}{lines(stretches)}{day_marks(day_ends)}{arrowheads(heads)}{tags.map(tag => tag.ink())}"
 }
 
 // A piece of a route for the key, with one mark on it.
