@@ -123,7 +123,8 @@ draw(
     "--size 200 --view 50,-2,62,2 --reach 800 --calm 1 --coast coast.json --voyages voyages.csv",
 )
 winter = Sheet("maps/1-winter.svg")
-middles = [complex(x * winter.extent[0], y * winter.extent[1]) for (x, y), _ in winter.arrows("pale")]
+width, height = winter.extent
+middles = [complex(x * width, y * height) for (x, y), _ in winter.arrows("pale")]
 [(start, end)] = winter.route_parts("route")
 assert any(abs(middle - (start + end) / 2) < 0.5 for middle in middles)
 for file, kinds in {
