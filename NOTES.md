@@ -12,8 +12,8 @@ None.
 5. Strokes lie along the wind, and arrows point the way that it blows.
 6. A whirl is marked only where the wind goes all the way round, and the mark turns the same way.
 7. The same files, options and seed give the same maps, and the seed changes only the brushwork.
-8. Each map is one self-contained SVG file, which Chromium and librsvg, at its default limits, draw
-   whole and without seams.
+8. Each map is one self-contained SVG file. Chromium draws it whole and without seams, and so does
+   librsvg with its default settings, apart from the two cases under "Limits" in README.md.
 9. A fitted view shows every reading that's within 85° of the equator.
 10. Every label on the border is whole, and words can be seen. Every wind arrow and whirl has its
     line or its edge at a contrast of 3 to 1 or more with whatever is under it.
@@ -36,8 +36,7 @@ None.
 - A place is calm if its wind is light in either season.
 - A turn of 120° or more is reversing, and one of 45° or less is steady.
 - A turn is counted to the nearest degree, so readings exactly 120° apart are reversing.
-- Nearer readings weigh more. The blend is smoothed, so at a reading's own place its neighbors count
-  a little too. Readings at the same place are averaged.
+- Nearer readings weigh more, and readings at the same place are averaged.
 - A reading keeps its compass bearing throughout its reach, even near a pole, where north at one
   place isn't parallel to north at the next.
 - Land doesn't block the wind. It's a pale veil over the strokes, and its pixels are classed too.
@@ -62,7 +61,7 @@ None.
   as written to the greatest, and its margin stops at ±360 or once round the world.
 - A reading of over 250 knots is refused, as a mistake or a marker for missing data.
 - Maps are in Mercator's projection, and end at 85° north and south. For `--view` to cross the date
-  line, write its longitudes on past 180. A view is at least 0.001° each way.
+  line, write its longitudes on past 180. A view that's under 0.001° either way is refused.
 - In a close view, the sheet is a little wider, to hold the longer latitude labels.
 - An edge's 180° of longitude are judged to 12 decimal places, so that rounding can't refuse one of
   exactly 180°.
@@ -82,7 +81,8 @@ None.
 - Seasons' names are compared exactly, apart from spaces of any kind around them.
 - A run replaces maps of the same names, one at a time, and leaves other files. It never replaces
   one of its inputs.
-- A refusal counts rows as a spreadsheet does, so the header is row 1. An empty row is skipped.
+- A voyage's refusal counts rows as a spreadsheet does, so the header is row 1.
+- In either CSV file, a row that's empty or has only commas is skipped.
 - A stop with only one of a latitude and a longitude is refused, as is one with no voyage's name.
 - A leg that just touches land or a shore line is refused.
 - A harbor's 30 km are measured along the leg that starts or ends there, and don't carry over to the
