@@ -1,3 +1,4 @@
+import ./readback
 import ./readings { Reading }
 import ./samples
 
@@ -39,11 +40,7 @@ test "a season with no readings adds nothing to the scale, which ends at 5 if al
 fn shafts(plate: Plate, ink: marks.Ink) -> List<arrows.Arrow> {
   plate.svg.lines().filter_map(line => {
     if not line.starts_with("<path") { return none }  // This leaves out the key's arrow.
-    shaft = (try line.cut_text("class='arrow {ink.name}' d='M").1).cut('M').0
-    shaft.split('L').map(point => {
-      [some(x), some(y)] = point.words().map(word => word.to_float()) else panic("not a point")
-      vectors.vec2(x, y)
-    })
+    readback.corners((try line.cut_text("class='arrow {ink.name}' d='M").1).cut('M').0)
   })
 }
 

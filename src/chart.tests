@@ -1,3 +1,5 @@
+import ./readback { number_between, translation }
+
 test "ticks fall on round numbers" {
   expect ticks(33.0, 82.0) == [35.0, 40.0, 45.0, 50.0, 55.0, 60.0, 65.0, 70.0, 75.0, 80.0]
   expect ticks(-0.25, 0.35) == [-0.2, -0.1, 0.0, 0.1, 0.2, 0.3]
@@ -11,11 +13,6 @@ test "degrees are labeled as on a chart" {
 test "only a long heading is shrunk" {
   expect fitting_size("North-east monsoon", 38.0) == 38.0
   expect fitting_size("a".repeat(100), 38.0) == 20.0
-}
-
-fn number_after(text: Str, before: Str) -> F64 {
-  rest = text.cut_text(before).1 else panic("it isn't there")
-  rest.cut(' ').0.to_float() else panic("not a number")
 }
 
 type Start = Int where 0 <= it < 1700
@@ -32,13 +29,13 @@ test "in any view, the border's labels are on the sheet, and clear of each other
 
   // The groups are the headings, the map, the ticks and the key.
   groups = svg.split_text("<g transform=").list()[1..]
-  map_left = number_after(groups[1], "translate(")
+  map_left = translation(groups[1]).x
   var free_x = 0.0
   for tick in groups[2..groups.size - 1] {
     // Figures in the widest common serif fonts take a little under 9 units each.
     label = tick.cut_text("</text>").0.cut_last('>').1 else panic("no label")
     room = 8.9 * F64(label.char_count())
-    x = map_left + number_after(tick, "translate(")
+    x = map_left + translation(tick).x
     if tick.contains(`x="-14"`) {
       expect x - 14.0 - room >= 0.0
     } else {
@@ -47,5 +44,5 @@ test "in any view, the border's labels are on the sheet, and clear of each other
     }
   }
 
-  expect 0.0 < free_x <= number_after(svg, `viewBox="0 0 `)
+  expect 0.0 < free_x <= number_between(svg, `viewBox="0 0 `, " ")
 }

@@ -1,3 +1,5 @@
+import ./readback { number_between }
+
 const equator = View { west: 170.0, south: -1.0, east: 190.0, north: 1.0 }
 
 fn drawn(feature: Feature) -> Text { lay_out([feature], equator).ink.xml() }
@@ -15,10 +17,6 @@ test "a harbor at the top of the map has its name below it" {
   expect drawn(:harbor("Basra", Place { lat: 1.0, lon: 175.0 })).contains(`y="15"`)
 }
 
-fn number_between(text: Str, before: Str, after: Str) -> F64? {
-  (try text.cut_text(before).1).cut_text(after).0.to_float()
-}
-
 test "on every side, a harbor is drawn just if it's in view, and its letters aren't cut off" {
   for twentieths in -24..=24 {
     for lon in [169.9, 170.0, 180.0, 190.0, 190.1] {
@@ -27,8 +25,8 @@ test "on every side, a harbor is drawn just if it's in view, and its letters are
       expect svg.contains("Tanga") == (lat.abs() <= 1.0 and 170.0 <= lon <= 190.0)
       if not svg.contains("Tanga") { continue }
 
-      dot = number_between(svg, "translate({(lon - 170.0) * 60.0} ", ")") else panic("no dot")
-      baseline = dot + (number_between(svg, ` y="`, `"`) else panic("no name"))
+      dot = number_between(svg, "translate({(lon - 170.0) * 60.0} ", ")")
+      baseline = dot + number_between(svg, ` y="`, `"`)
 
       // The map is 120 high. Letters go 13 above their baseline, and 4 below.
       expect 13.0 <= baseline <= 116.0

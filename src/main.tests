@@ -1,5 +1,7 @@
 // These run the real main on a simulated machine.
+import vectors { vec2 }
 import server/scenarios { CommandResult, read_file, run_command, write_file }
+import ./readback { number_between, translation }
 
 const header = "season,lat,lon,from,knots\n"
 const two_seasons = header + "Winter,10,60,45,15\nSummer,10,60,225,25\n"
@@ -204,11 +206,6 @@ fn harbor_marks(name: Str) -> List<Text> {
   saved(name).split_text(`<g class="harbor"`).list()[1..].map(rest => "{rest.cut_text("</g>").0}")
 }
 
-fn numbers_between(text: Str, before: Str, after: Str) -> List<F64> {
-  rest = text.cut_text(before).1 else panic("it isn't there")
-  rest.cut_text(after).0.words().map(word => word.to_float() else panic("not a number"))
-}
-
 data Patch { left: F64, top: F64, right: F64, bottom: F64 }
 
 fn Patch.is_clear_of(self, other: Patch) -> Bool {
@@ -217,8 +214,8 @@ fn Patch.is_clear_of(self, other: Patch) -> Bool {
 
 // Where a name's letters may be, by README.md's limit on their width.
 fn Port.letters(self, mark: Str) -> Patch {
-  x = @x + numbers_between(mark, ` x="`, `"`)[0]
-  baseline = @y + numbers_between(mark, ` y="`, `"`)[0]
+  x = @x + number_between(mark, ` x="`, `"`)
+  baseline = @y + number_between(mark, ` y="`, `"`)
   width = 0.7 * 17.0 * F64(@name.char_count())
   share = if mark.contains(`"end"`) { 1.0 } else if mark.contains(`"middle"`) { 0.5 } else { 0.0 }
   left = x - share * width
@@ -238,7 +235,7 @@ fn check_harbors(ports: [Port]) -> Size {
   })
 
   for at, port in ports {
-    expect numbers_between(drawn[at], "translate(", ")") == [port.x, port.y]
+    expect translation(drawn[at]) == vec2(port.x, port.y)
     expect drawn[at].contains(`<circle r="4"/>`)
     if not drawn[at].contains(">{port.name}<") {
       warnings += port.warning()
@@ -877,8 +874,8 @@ test "a bad reading is refused, however far away it is" with scenarios {
 fn top_of_key(name: Str) -> F64 {
   bar = saved(name).cut_text(">Knots<").0
   tick = bar.split_text("<g ").last() else panic("there's no label")
-  knots = numbers_between(tick, `"middle">`, "<")[0]
-  (400.0 * knots / numbers_between(tick, "translate(", ")")[0]).round()
+  knots = number_between(tick, `"middle">`, "<")
+  (400.0 * knots / translation(tick).x).round()
 }
 
 test "all the seasons share a scale that ends above the fastest reading that's left"

@@ -1,3 +1,4 @@
+import ./readback
 import ./samples
 
 const equator = View { west: 170.0, south: -1.0, east: 190.0, north: 1.0 }
@@ -22,12 +23,7 @@ test "a north wind's arrow has its head at the bottom" {
 // The corners of each ring of land that's drawn.
 fn drawn_rings(svg: Str) -> List<List<Vec2<F64>>> {
   path = (svg.cut_text("class='land' d='M").1 else return []).cut_text("Z'").0
-  path.split_text("ZM").map(ring => {
-    ring.split('L').map(corner => {
-      [some(x), some(y)] = corner.words().map(word => word.to_float()) else panic("not a point")
-      vec2(x, y)
-    })
-  })
+  path.split_text("ZM").map(readback.corners)
 }
 
 fn encloses(ring: [Vec2<F64>], point: Vec2<F64>) -> Bool {

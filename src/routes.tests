@@ -1,5 +1,6 @@
 import ./globe { Place }
 import ./harbors
+import ./readback
 import ./readings { Reading, Season }
 import ./voyages
 import ./wind { Wind }
@@ -62,11 +63,7 @@ test "arrowheads point each way that arrives, however little of the line is in v
 }
 
 fn badge_centers(drawn: Html) -> List<Vec2<F64>> {
-  drawn.text().split_text("class='number' transform='translate(").list()[1..].map(rest => {
-    [some(x), some(y)] =
-      rest.cut(')').0.words().map(word => word.to_float()) else panic("not a point")
-    vec2(x, y)
-  })
+  drawn.text().split_text("class='number'").list()[1..].map(readback.translation)
 }
 
 test "voyages that share any line have their numbers on the map, apart and off a harbor" (
