@@ -3,18 +3,47 @@ import vectors { vec2 }
 import server/scenarios { CommandResult, read_file, run_command, write_file }
 import ./readback { number_between, translation }
 
-const header = "season,lat,lon,from,knots\n"
-const two_seasons = header + "Winter,10,60,45,15\nSummer,10,60,225,25\n"
+pub const header = "season,lat,lon,from,knots\n"
+pub const two_seasons = header + "Winter,10,60,45,15\nSummer,10,60,225,25\n"
+pub const trade_winds = header + "Winter,0,52.5,90,12\nSummer,0,52.5,270,30\n"
+pub const stops_header = "voyage,harbor,lat,lon\n"
+pub const westward = "Westward,,0,55\nWestward,,0,50\n"
+pub const all_reversing = "100.0% reversing, 0.0% turning, 0.0% steady, 0.0% calm"
+pub const all_steady = "0.0% reversing, 0.0% turning, 100.0% steady, 0.0% calm"
 
-fn with_readings(text: Str, scene: fn()) {
+pub fn with_readings(text: Str, scene: fn()) {
   scenarios.run(main, autostart: false, files: [("winds.csv", text)], scene)
 }
 
-fn draw(options: Str = "") -> CommandResult { run_command("winds.csv -o maps --size 16 {options}") }
-fn saved(name: Str) -> Text { read_file("maps/{name}") else panic("the map wasn't saved") }
+// Writes coast.json. Each feature is its name in JSON, its type of geometry and its coordinates.
+pub fn write_coast(features: [(Text, Text, Text)]) {
+  written = features.map(((name, kind, coordinates)) => {
+    "\{\"type\":\"Feature\",\"properties\":\{\"name\":{name}},"
+      + "\"geometry\":\{\"type\":\"{kind}\",\"coordinates\":{coordinates}}}"
+  })
 
-fn refusal(message: Str) -> CommandResult {
+  write_file("coast.json", `{"type":"FeatureCollection","features":[` + written.join(",") + "]}")
+}
+
+pub fn draw(options: Str = "") -> CommandResult {
+  run_command("winds.csv -o maps --size 16 {options}")
+}
+
+pub fn sail(stops: Str, options: Str = "") -> CommandResult {
+  write_file("voyages.csv", stops_header + stops)
+  draw("--voyages voyages.csv {options}")
+}
+
+pub fn saved(name: Str) -> Text { read_file("maps/{name}") else panic("the map wasn't saved") }
+
+pub fn refusal(message: Str) -> CommandResult {
   CommandResult { exit_code: 2, stderr: "monsoon: {message}\n" }
+}
+
+// The maps' own lines have to come first, just as they are without voyages.
+pub fn check_results(stops: Str, options: Str, results: [Str]) {
+  expect sail(stops, options)
+    == CommandResult { stdout: draw(options).stdout + results.join("\n") + "\n" }
 }
 
 test "it saves a map of each season, and one of the reversal" with scenarios {
@@ -189,16 +218,7 @@ fn Port.warning(self) -> Text {
 }
 
 fn draw_harbors(ports: [Port]) -> CommandResult {
-  features = ports.map(port => {
-    `{"type":"Feature","properties":{"name":"`
-      + port.name
-      + `"},`
-      + `"geometry":{"type":"Point","coordinates":[`
-      + port.coordinates()
-      + "]}}"
-  })
-
-  write_file("coast.json", `{"type":"FeatureCollection","features":[` + features.join(",") + "]}")
+  write_coast(ports.map(port => ("\"{port.name}\"", "Point", "[{port.coordinates()}]")))
   draw("--coast coast.json --view 50,-1,70,1")
 }
 
@@ -366,9 +386,6 @@ fn check_fitted(places: [Text], wet_from: Int, size: Int, covered: Str, shares: 
   })
 }
 
-const all_reversing = "100.0% reversing, 0.0% turning, 0.0% steady, 0.0% calm"
-const all_steady = "0.0% reversing, 0.0% turning, 100.0% steady, 0.0% calm"
-
 test "a fitted view crosses the date line" with scenarios {
   check_fitted(["-17,179", "-17,-179"], 225, 100, "100.0%", all_reversing)
 }
@@ -445,25 +462,6 @@ test "an option that's out of range is refused" with scenarios {
   })
 }
 
-const stops_header = "voyage,harbor,lat,lon\n"
-const trade_winds = header + "Winter,0,52.5,90,12\nSummer,0,52.5,270,30\n"
-const westward = "Westward,,0,55\nWestward,,0,50\n"
-
-fn sail(stops: Str, options: Str = "") -> CommandResult {
-  write_file("voyages.csv", stops_header + stops)
-  draw("--voyages voyages.csv {options}")
-}
-
-// Each feature is a name, a type of geometry and its coordinates. A name is JSON if `quote` is "".
-fn write_coast(features: [(Str, Str, Str)], quote: Str = `"`) {
-  written = features.map(((name, kind, coordinates)) => {
-    "\{\"type\":\"Feature\",\"properties\":\{\"name\":{quote}{name}{quote}},"
-      + "\"geometry\":\{\"type\":\"{kind}\",\"coordinates\":{coordinates}}}"
-  })
-
-  write_file("coast.json", `{"type":"FeatureCollection","features":[` + written.join(",") + "]}")
-}
-
 test "bad voyages are refused before anything is saved" with scenarios {
   (stops, message) = each(
     ("", "there are no voyages"),
@@ -477,8 +475,8 @@ test "bad voyages are refused before anything is saved" with scenarios {
 
   with_readings(trade_winds, () => {
     write_coast([
-      ("Lamu", "Point", "[40.9,-2.27]"),
-      ("Sandbar", "Polygon", "[[[54.02,-1],[54.025,-1],[54.025,1],[54.02,1],[54.02,-1]]]"),
+      (`"Lamu"`, "Point", "[40.9,-2.27]"),
+      (`"Sandbar"`, "Polygon", "[[[54.02,-1],[54.025,-1],[54.025,1],[54.02,1],[54.02,-1]]]"),
     ])
     expect sail(stops, "--coast coast.json --view 50,-2,53,2") == refusal("voyages.csv: {message}")
     expect read_file("maps/1-winter.svg") is none
@@ -488,8 +486,8 @@ test "bad voyages are refused before anything is saved" with scenarios {
 test "a harbor that's over 30 km inland can't be sailed to" with scenarios {
   with_readings(trade_winds, () => {
     write_coast([
-      ("Mainland", "Polygon", "[[[45,-5],[50,-5],[50,5],[45,5],[45,-5]]]"),
-      ("Inland", "Point", "[49.7,0]"),
+      (`"Mainland"`, "Polygon", "[[[45,-5],[50,-5],[50,5],[45,5],[45,-5]]]"),
+      (`"Inland"`, "Point", "[49.7,0]"),
     ])
     expect sail("Upriver,,0,55\nUpriver,Inland,,\n", "--coast coast.json")
       == refusal(`voyages.csv: voyage "Upriver", row 3: the leg from row 2 lies on land`)
@@ -502,7 +500,7 @@ test "land that jumps the date line is refused, in any view and with or without 
     with scenarios {
   options = "--coast coast.json --view {each("170,-25,190,-10", "0,0,10,10")}"
   with_readings(date_line_winds, () => {
-    write_coast([("", "Polygon", "[[[179,-18],[-179,-18],[-179,-16],[179,-16],[179,-18]]]")])
+    write_coast([(`""`, "Polygon", "[[[179,-18],[-179,-18],[-179,-16],[179,-16],[179,-18]]]")])
     refused = refusal(
       `coast.json: "features[0].geometry.coordinates[0]": has an edge from longitude 179 to -179, `
         + "which are over 180° apart: write longitudes on past 180, or add a corner"
@@ -517,8 +515,12 @@ test "Antarctica loads, and so does land that's written on past 180" with scenar
   options = "--coast coast.json --view 170,-25,190,-10"
   with_readings(date_line_winds, () => {
     write_coast([
-      ("", "Polygon", "[[[179,-18],[181,-18],[181,-16],[179,-16],[179,-18]]]"),
-      ("Antarctica", "Polygon", "[[[-180,-70],[0,-70],[180,-70],[180,-90],[-180,-90],[-180,-70]]]"),
+      (`""`, "Polygon", "[[[179,-18],[181,-18],[181,-16],[179,-16],[179,-18]]]"),
+      (
+        `"Antarctica"`,
+        "Polygon",
+        "[[[-180,-70],[0,-70],[180,-70],[180,-90],[-180,-90],[-180,-70]]]",
+      ),
     ])
     expect sail("Through,,-15,180\nThrough,,-19,180\n", options)
       == refusal(`voyages.csv: voyage "Through", row 3: the leg from row 2 lies on land`)
@@ -533,14 +535,13 @@ test "Antarctica loads, and so does land that's written on past 180" with scenar
 const equator_winds = header + "Winter,0,50,45,12\nSummer,0,50,225,15\n"
 
 test "a harbor's name may be a whole number, on the maps and for voyages" with scenarios {
-  features = [
-    ("7", "Point", "[51,1]"),
-    ("12", "Point", "[49,-1]"),
-    ("null", "Point", "[49,1]"),
-    ("true", "Polygon", "[[[51,-2],[52,-2],[52,-1],[51,-1],[51,-2]]]"),
-  ]
   with_readings(equator_winds, () => {
-    write_coast(features, quote: "")
+    write_coast([
+      ("7", "Point", "[51,1]"),
+      ("12", "Point", "[49,-1]"),
+      ("null", "Point", "[49,1]"),
+      ("true", "Polygon", "[[[51,-2],[52,-2],[52,-1],[51,-1],[51,-2]]]"),
+    ])
     check_results("Run,7,,\nRun,12,,\n", "--view 47,-3,53,3 --coast coast.json", [
       "Run: 314 km",
       "  Winter: out in 1.8 days, home stopped by headwind after 0 km",
@@ -555,7 +556,7 @@ test "a harbor's name may be a whole number, on the maps and for voyages" with s
 
 test "a harbor's name that's neither text nor a whole number is refused" with scenarios {
   with_readings(equator_winds, () => {
-    write_coast([(`["Lamu","Amu"]`, "Point", "[50,0]")], quote: "")
+    write_coast([(`["Lamu","Amu"]`, "Point", "[50,0]")])
     expect draw("--coast coast.json")
       == refusal(`coast.json: "features[0].properties.name": must be text or a whole number`)
     expect read_file("maps/1-winter.svg") is none
@@ -582,7 +583,7 @@ test "a second coast is refused, so that no dhow sails through the first one's l
       "isle.json",
       `{"type":"Polygon","coordinates":[[[54,4],[56,4],[56,6],[54,6],[54,4]]]}`,
     )
-    write_coast([("Port", "Point", "[57,7]")])
+    write_coast([(`"Port"`, "Point", "[57,7]")])
     expect sail(across_isle, "--coast isle.json --coast coast.json")
       == refusal("--coast can't be given more than once")
     expect read_file("maps/1-winter.svg") is none
@@ -639,7 +640,7 @@ test "every file on a command line gets onto the maps, or else its option is ref
 test "a file may have an option's name, and other options may still be repeated" with scenarios {
   with_readings(crossed_winds, () => {
     write_file("--coast", crossed_winds)
-    write_coast([("Port", "Point", "[57,7]")])
+    write_coast([(`"Port"`, "Point", "[57,7]")])
     options = "--out=--coast -o maps --size 17 --size 16 --coast coast.json"
     expect run_command("{options} -- --coast").exit_code == 0
     expect saved("1-winter.svg").contains(`width="16" height="16"`)
@@ -652,12 +653,6 @@ test "the help offers only --compare as repeatable" with scenarios {
     offers = help.lines().filter(line => line.contains("repeated"))
     expect offers.map(line => line.trim().cut(' ').0) == ["--compare"]
   })
-}
-
-// The maps' own lines have to come first, just as they are without voyages.
-fn check_results(stops: Str, options: Str, results: [Str]) {
-  expect sail(stops, options)
-    == CommandResult { stdout: draw(options).stdout + results.join("\n") + "\n" }
 }
 
 test "a dhow makes a third of the wind's speed, up to 6 knots" with scenarios {
@@ -706,10 +701,10 @@ test "voyages are sailed leg by leg, between harbors and out of the view" with s
     + "Mangrove trade, River port ,,\nDogleg,Island,,\n"
   with_readings(header + winds, () => {
     write_coast([
-      ("Mainland", "Polygon", "[[[35,-5],[42,-5],[42,8],[35,8],[35,-5]]]"),
-      ("Isle", "Polygon", "[[[50.9,5.9],[51.1,5.9],[51.1,6.1],[50.9,6.1],[50.9,5.9]]]"),
-      ("River port", "Point", "[41.8,0]"),
-      ("Island", "Point", "[51,6]"),
+      (`"Mainland"`, "Polygon", "[[[35,-5],[42,-5],[42,8],[35,8],[35,-5]]]"),
+      (`"Isle"`, "Polygon", "[[[50.9,5.9],[51.1,5.9],[51.1,6.1],[50.9,6.1],[50.9,5.9]]]"),
+      (`"River port"`, "Point", "[41.8,0]"),
+      (`"Island"`, "Point", "[51,6]"),
     ])
     check_results(stops, "--coast coast.json --view 40,-3,48,5", [
       "Mangrove trade: 1,265 km",
