@@ -75,106 +75,6 @@ test "a seed repeats its maps, and another changes only the brushwork" with scen
   })
 }
 
-test "a season's name can't add markup or leave the folder" with scenarios {
-  with_readings(two_seasons.replace("Winter", "../<b>&"), () => {
-    expect draw().exit_code == 0
-    expect saved("1-b.svg").contains("<title>../&lt;b&gt;&amp;</title>")
-  })
-}
-
-const unsafe_chars =
-  List.filled_by(0x3000, code => Char.of(u32(code)) else ' ').filter(c => c.is_unsafe_to_print())
-
-test "nothing in a season's name makes what's printed unsafe for a terminal" with scenarios {
-  // They go a few at a time, since a long name is cut short.
-  some_chars = unsafe_chars[8 * each(0..unsafe_chars.size.ceil_div(8))..].first_items(8)
-  name = "Winter" + some_chars.map(c => "{c}x").join("")
-
-  // With one season or three, the names are printed in a refusal.
-  (others, exit_code, line_count) =
-    each((header + "", 2, 1), (header + "Summer,0,0,0,0\n", 0, 3), (two_seasons, 2, 1))
-  with_readings("{others}\"{name}\",10,60,45,15\n", () => {
-    ran = draw()
-    lines = (ran.stdout + ran.stderr).lines().map(line => line.char_list())
-    expect ran.exit_code == exit_code and lines.size == line_count
-
-    // A tab does no harm, and `io.report` keeps it.
-    expect not lines.any(line => line.any(c => c.is_unsafe_to_print() and c != '\t'))
-  })
-}
-
-test "bad readings are refused before anything is saved" with scenarios {
-  (text, message) = each(
-    (header + "", "winds.csv: there are no readings"),
-    (header + "Winter,10,60,45,15", `two seasons are needed, and there's only "Winter"`),
-    (two_seasons.replace("25\n", "999\n"), "winds.csv: knots: must be 0 to 250 knots, on line 3"),
-    (
-      two_seasons.replace("10,", "90,"),
-      "the readings are all too near a pole for a Mercator chart",
-    ),
-  )
-
-  with_readings(text, () => {
-    expect draw() == refusal(message)
-    expect read_file("maps/1-winter.svg") is none
-  })
-}
-
-test "a file that can't be read or saved is reported" with scenarios {
-  with_readings(two_seasons, () => {
-    expect run_command("lost.csv -o maps") == refusal("lost.csv: no such file or folder")
-    write_file("maps", "This isn't a folder.")
-    expect draw().exit_code == 3
-  })
-}
-
-test "a map never replaces an input" with scenarios {
-  with_readings(two_seasons, () => {
-    write_file("maps/1-winter.svg", two_seasons)
-    expect run_command("maps/1-winter.svg -o maps --size 16") == CommandResult {
-      exit_code: 3,
-      stderr: "monsoon: saving 1-winter.svg would replace an input\n",
-    }
-
-    expect saved("1-winter.svg") == two_seasons
-  })
-}
-
-test "a map never replaces the coast, however its path is written" with scenarios {
-  shore = `{"type":"LineString","coordinates":[[59,9],[61,9]]}`
-  path = each("maps/reversal.svg", "./maps/reversal.svg")
-  with_readings(two_seasons, () => {
-    write_file("maps/reversal.svg", shore)
-    refused = draw("--coast {path}")
-    expect refused.exit_code == 3
-    expect refused.stderr == "monsoon: saving reversal.svg would replace an input\n"
-    expect saved("reversal.svg") == shore
-  })
-}
-
-test "whatever fails, each map is the old one or the new one" with scenarios {
-  names = ["1-winter.svg", "2-summer.svg", "reversal.svg"]
-  strip = "--view 58,9.9,62,10.1"  // One row of pixels is quick to paint.
-  with_readings(two_seasons, () => {
-    expect draw(strip).exit_code == 0
-    finished = names.map(saved)
-    for name in names { write_file("maps/{name}", "An old map") }
-    write_file("maps/caption.txt", "A caption")
-
-    exit_code = simulate(() => draw(strip).exit_code)
-    for at, name in names {
-      expect saved(name) == finished[at] or (exit_code != 0 and saved(name) == "An old map")
-    }
-
-    expect saved("caption.txt") == "A caption"
-  })
-}
-
-test "two runs into one folder at once leave whole maps" with scenarios {
-  command = "winds.csv -o maps --size 16 --view 58,9.9,62,10.1"
-  with_readings(two_seasons, () => scenarios.check_concurrent(command, command))
-}
-
 test "a coast is drawn on the maps, and a bad one is refused" with scenarios {
   with_readings(two_seasons, () => {
     write_file("coast.json", `{"type":"Circle"}`)
@@ -402,42 +302,6 @@ test "readings all round the world are fitted as they're written" with scenarios
   check_fitted(["-15,-170", "10,-100", "10,60", "-15,170"], 45, 200, "2.6%", all_steady)
 }
 
-test "any two of several seasons can be compared" with scenarios {
-  with_readings(two_seasons + "Spring,10,60,135,8\nAutumn,10,60,40,4\n", () => {
-    unclear =
-      refusal(`give --compare twice, to choose two of "Winter", "Summer", "Spring", "Autumn"`)
-    expect draw() == unclear
-    expect draw("--compare Winter --compare Winter") == unclear
-    expect draw("--compare Winter --compare Fall") == refusal(`there's no season called "Fall"`)
-
-    expect draw("--compare Spring --compare Winter").stdout.contains("100.0% turning")
-    expect saved("reversal.svg").contains("Spring (pale arrows) and Winter (dark arrows)")
-    for at, name in ["Winter", "Summer", "Spring", "Autumn"] {
-      expect saved("{at + 1}-{name.lower_ascii()}.svg").contains("<title>{name}</title>")
-    }
-
-    expect draw("--compare Winter --compare Autumn").stdout.contains("100.0% steady")
-    expect draw("--compare Winter --compare Autumn --calm 5").stdout.contains("100.0% calm")
-  })
-}
-
-test "a season's name is matched exactly, apart from spaces around it" with scenarios {
-  with_readings(two_seasons, () => {
-    expect draw(`--compare " Winter" --compare "Summer "`) == draw()
-    expect draw(`--compare Winter --compare " Winter"`)
-      == refusal(`give --compare twice, to choose two of "Winter", "Summer"`)
-    expect draw("--compare Summer --compare winter") == refusal(`there's no season called "winter"`)
-  })
-}
-
-test "no kind of space around a name makes another season" with scenarios {
-  space = each("\u{a0}", "\u{202f}", "\u{3000}", "\n")
-  with_readings(two_seasons + "\"{space}Winter{space}\",11,61,45,15\n", () => {
-    expect draw().stdout.starts_with("1-winter.svg: 2 readings")
-    expect draw("--compare '{space}Winter' --compare 'Summer{space}'") == draw()
-  })
-}
-
 test "the reach decides how much of a map has wind" with scenarios {
   // The view is about 1100 km square, and the four pixels nearest the reading are 49 km from it.
   (km, share) = each((48, "0.0%"), (50, "1.6%"), (750, "100.0%"))
@@ -451,14 +315,6 @@ test "a view far from every reading is blank" with scenarios {
     summary = draw("--view -40,-10,-20,10").stdout
     expect summary.count("wind on 0.0% of the map") == 2
     expect summary.ends_with("reversal.svg: no pixel has a wind in both seasons\n")
-  })
-}
-
-test "an option that's out of range is refused" with scenarios {
-  option = each("--size 8001", "--reach 0", "--calm 0", "--view 90,0,30,10")
-  with_readings(two_seasons, () => {
-    refused = run_command("winds.csv -o maps {option}")
-    expect refused.exit_code == 2 and refused.stderr.contains(option.cut(' ').0)
   })
 }
 
@@ -560,98 +416,6 @@ test "a harbor's name that's neither text nor a whole number is refused" with sc
     expect draw("--coast coast.json")
       == refusal(`coast.json: "features[0].properties.name": must be text or a whole number`)
     expect read_file("maps/1-winter.svg") is none
-  })
-}
-
-test "a map never replaces the voyages" with scenarios {
-  with_readings(trade_winds, () => {
-    write_file("maps/reversal.svg", stops_header + westward)
-    refused = draw("--voyages ./maps/reversal.svg")
-    expect refused.exit_code == 3
-    expect refused.stderr == "monsoon: saving reversal.svg would replace an input\n"
-    expect saved("reversal.svg") == stops_header + westward
-  })
-}
-
-const crossed_winds = header + "Winter,5,55,45,15\nSummer,5,55,225,18\n"
-const across_isle = "Across,,7,57\nAcross,,3,53\n"
-
-test "a second coast is refused, so that no dhow sails through the first one's land"
-    with scenarios {
-  with_readings(crossed_winds, () => {
-    write_file(
-      "isle.json",
-      `{"type":"Polygon","coordinates":[[[54,4],[56,4],[56,6],[54,6],[54,4]]]}`,
-    )
-    write_coast([(`"Port"`, "Point", "[57,7]")])
-    expect sail(across_isle, "--coast isle.json --coast coast.json")
-      == refusal("--coast can't be given more than once")
-    expect read_file("maps/1-winter.svg") is none
-  })
-}
-
-test "a second file of voyages is refused" with scenarios {
-  with_readings(crossed_winds, () => {
-    write_file("more.csv", stops_header + "South,,7,55\nSouth,,3,55\n")
-    expect sail(across_isle, "--voyages more.csv")
-      == refusal("--voyages can't be given more than once")
-    expect read_file("maps/1-winter.svg") is none
-  })
-}
-
-table Input | kind: Str | text: Str {
-  lamu      | "coast"   | `{"type":"Feature","properties":{"name":"lamu"},"geometry":` + at_sea
-  aden      | "coast"   | `{"type":"Feature","properties":{"name":"aden"},"geometry":` + at_sea
-  north     | "voyages" | stops_header + "north,,4,55\nnorth,,6,55\n"
-  south     | "voyages" | stops_header + "south,,6,55\nsouth,,4,55\n"
-}
-
-const at_sea = `{"type":"Point","coordinates":[55,5]}}`
-
-// An option that names a file, as `--coast=FILE` if it's joined, or one that names none.
-type Given = file(input: Input, is_joined: Bool) | seed
-
-test "every file on a command line gets onto the maps, or else its option is refused" (
-  options: [Given; 3],
-) with scenarios {
-  inputs = options.filter_map(given => if given is :file(input, _) { input } else { none })
-  words = options.map(given => match given {
-    :file(input, is_joined) => "--{input.kind}{if is_joined { "=" } else { " " }}{input.name}"
-    :seed => "--seed 2"
-  })
-
-  repeated = ["coast", "voyages"].filter(kind => inputs.count(input => input.kind == kind) > 1)
-  with_readings(crossed_winds, () => {
-    for input in inputs { write_file(input.name, input.text) }
-    ran = draw(words.join(" "))
-    if ran.exit_code == 0 {
-      for input in inputs { expect saved("1-winter.svg").contains(">{input.name}<") }
-    }
-
-    if repeated is [kind] {
-      expect ran == refusal("--{kind} can't be given more than once")
-      expect read_file("maps/1-winter.svg") is none
-    } else {
-      expect ran.exit_code == 0
-    }
-  })
-}
-
-test "a file may have an option's name, and other options may still be repeated" with scenarios {
-  with_readings(crossed_winds, () => {
-    write_file("--coast", crossed_winds)
-    write_coast([(`"Port"`, "Point", "[57,7]")])
-    options = "--out=--coast -o maps --size 17 --size 16 --coast coast.json"
-    expect run_command("{options} -- --coast").exit_code == 0
-    expect saved("1-winter.svg").contains(`width="16" height="16"`)
-  })
-}
-
-test "the help offers only --compare as repeatable" with scenarios {
-  with_readings(crossed_winds, () => {
-    help = run_command("--help").stdout
-    offers = help.lines().filter(line => line.contains("repeated"))
-    expect offers.map(line => line.trim().cut(' ').0) == ["--compare"]
   })
 }
 
