@@ -2,7 +2,8 @@
 import vectors { vec2 }
 import server/scenarios { CommandResult, read_file }
 import ../main {
-  check_results, draw, header, refusal, saved, two_seasons, with_readings, write_coast,
+  all_reversing, check_results, draw, header, refusal, saved, two_seasons, with_readings,
+  write_coast,
 }
 import ../readback { number_between, translation }
 
@@ -90,6 +91,23 @@ test "where there's no room, the later harbors lose their names" with scenarios 
     expect 6 <= named < ports.size
     for at, port in ports {
       expect saved("reversal.svg").contains(port.name) == (at < named)
+    }
+  })
+}
+
+test "on a map that's narrower than its name, a harbor has just its dot" with scenarios {
+  with_readings(header + "Winter,0,50,45,12\nSummer,0,50,225,12\n", () => {
+    write_coast([(`"Mogadishu"`, "Point", "[50,2]")])
+    expect draw("--size 60 --view 49.8,-6,50.2,6 --coast coast.json") == CommandResult {
+      stdout: "1-winter.svg: 1 reading, wind on 90.0% of the map, 0 whirls\n"
+        + "2-summer.svg: 1 reading, wind on 90.0% of the map, 0 whirls\n"
+        + "reversal.svg: {all_reversing}\n",
+      stderr: "monsoon: no room for the name of \"Mogadishu\", the harbor at 50,2\n",
+    }
+
+    for name in ["1-winter.svg", "2-summer.svg", "reversal.svg"] {
+      [mark] = harbor_marks(name) else panic("there's one harbor")
+      expect mark.contains("<circle") and not saved(name).contains("Mogadishu")
     }
   })
 }

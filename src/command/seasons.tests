@@ -1,5 +1,5 @@
 // The readings, their seasons' names, and the choice of two to compare.
-import server/scenarios { read_file }
+import server/scenarios { CommandResult, read_file, run_command }
 import ../main { draw, header, refusal, saved, two_seasons, with_readings }
 
 const unsafe_chars =
@@ -80,5 +80,21 @@ test "no kind of space around a name makes another season" with scenarios {
   with_readings(two_seasons + "\"{space}Winter{space}\",11,61,45,15\n", () => {
     expect draw().stdout.starts_with("1-winter.svg: 2 readings")
     expect draw("--compare '{space}Winter' --compare 'Summer{space}'") == draw()
+  })
+}
+
+test "maps are saved in the file's order, whichever two seasons are compared" with scenarios {
+  rows = "Kaskazi (Jan.),0,50,45,12\n???,0,52,0,8\nKusi,0,50,135,15\nKusi,0,53,135,15\n"
+  command = "winds.csv --out maps --size 45"
+  with_readings(header + rows, () => {
+    expect run_command(command)
+      == refusal(`give --compare twice, to choose two of "Kaskazi (Jan.)", "???", "Kusi"`)
+    expect run_command("{command} --view 45,-5,60,5 --compare Kusi --compare 'Kaskazi (Jan.)'")
+      == CommandResult {
+        stdout: "1-kaskazi-jan.svg: 1 reading, wind on 58.5% of the map, 0 whirls\n"
+          + "2-season.svg: 1 reading, wind on 59.3% of the map, 0 whirls\n"
+          + "3-kusi.svg: 2 readings, wind on 78.5% of the map, 0 whirls\n"
+          + "reversal.svg: 0.0% reversing, 100.0% turning, 0.0% steady, 0.0% calm\n",
+      }
   })
 }

@@ -1,5 +1,5 @@
 // Which voyages are refused, how the others are sailed, and what the maps show of them.
-import server/scenarios { read_file, run_command, write_file }
+import server/scenarios { CommandResult, read_file, run_command, write_file }
 import ../main {
   check_results, draw, header, refusal, sail, saved, stops_header, trade_winds, westward,
   with_readings, write_coast,
@@ -34,6 +34,38 @@ test "a harbor that's over 30 km inland can't be sailed to" with scenarios {
     ])
     expect sail("Upriver,,0,55\nUpriver,Inland,,\n", "--coast coast.json")
       == refusal(`voyages.csv: voyage "Upriver", row 3: the leg from row 2 lies on land`)
+  })
+}
+
+test "a leg can't cross a shore line that's written a turn away from it" with scenarios {
+  with_readings(header + "Winter,-17,180,90,12\nSummer,-17,180,270,12\n", () => {
+    write_coast([(`"Reef"`, "LineString", "[[-179,-19],[-179,-15]]")])
+    expect sail("Over,,-17,179\nOver,,-17,183\n", "--size 40 --coast coast.json")
+      == refusal(`voyages.csv: voyage "Over", row 3: the leg from row 2 crosses a shore line`)
+  })
+}
+
+test "a dhow may sail on a lake, or over land that's all within 30 km of its harbors"
+    with scenarios {
+  rings = "[[[28,-5],[38,-5],[38,5],[28,5],[28,-5]],[[32,-1],[34,-1],[34,1],[32,1],[32,-1]]]"
+  stops = "Lake,,0,33.8\nLake,,0,32.2\nRiver,Upper,,\nRiver,Lower,,\n"
+  with_readings(header + "Winter,0,33,90,12\nSummer,0,33,350,15\n", () => {
+    write_coast([
+      (`"Mainland"`, "Polygon", rings),
+      (`"Upper"`, "Point", "[35,0]"),
+      (`"Lower"`, "Point", "[35.5,0]"),
+    ])
+    expect sail(stops, "--size 40 --view 30,-3,37,3 --coast coast.json") == CommandResult {
+      stdout: "1-winter.svg: 1 reading, wind on 100.0% of the map, 0 whirls\n"
+        + "2-summer.svg: 1 reading, wind on 100.0% of the map, 0 whirls\n"
+        + "reversal.svg: 0.0% reversing, 100.0% turning, 0.0% steady, 0.0% calm\n"
+        + "Lake: 178 km\n"
+        + "  Winter: out in 1.0 days, home stopped by headwind after 0 km\n"
+        + "  Summer: out in 1.6 days, home in 0.8 days\n"
+        + "River: 56 km\n"
+        + "  Winter: out stopped by headwind after 0 km, home in 0.3 days\n"
+        + "  Summer: out in 0.3 days, home in 0.5 days\n",
+    }
   })
 }
 
