@@ -2,7 +2,7 @@
 """Renders maps with room around the sheet, and checks that no word strays into it."""
 from pathlib import Path
 
-from checks import draw
+from program import draw
 from renderers import RENDERERS
 from sheets import Sheet, texts
 

@@ -1,4 +1,4 @@
-"""Runs the built program, and compares the maps that it saves with the model."""
+"""Compares saved maps with the model. `check_run` draws a set of them, and makes every check."""
 import json
 import os
 from cmath import rect
@@ -7,9 +7,9 @@ from itertools import chain
 from math import dist, radians
 from pathlib import Path
 from statistics import mean, median
-from subprocess import check_output
 
 import model
+from program import draw
 from sheets import Sheet, oklab
 
 # The paint doesn't begin to thin within this share of the reach.
@@ -160,10 +160,10 @@ def check_border(sheet, view):
         assert view.is_at(point, view.south, read_degrees(label, "E", "W")), (sheet.title, label)
 
 
-def check_coasts(sheet, view, coast):
-    """Every feature of the file has to be in view."""
+def check_coasts(sheet, view):
+    """Every feature of coast.geojson has to be in view."""
     outlines, harbors = {"land": [], "shore": []}, {}
-    for feature in json.loads(coast.read_text())["features"]:
+    for feature in json.loads(Path("coast.geojson").read_text())["features"]:
         kind, coordinates = feature["geometry"]["type"], feature["geometry"]["coordinates"]
         if kind == "Point":
             harbors[feature["properties"]["name"]] = coordinates
@@ -185,13 +185,6 @@ def check_coasts(sheet, view, coast):
         assert view.is_at(sheet.harbors()[name], lat, lon), (sheet.title, name)
 
 
-def draw(rows, options):
-    """Saves these readings' maps in maps/, and returns the printed lines."""
-    Path("winds.csv").write_text("\n".join(["season,lat,lon,from,knots", *rows]))
-    command = [os.environ["PROGRAM"], "winds.csv", "--out", "maps", *options.split()]
-    return check_output(command, text=True).splitlines()
-
-
 def read_twins(file):
     """The same map from two seeds, which may differ in nothing but the shades of its pixels."""
     sheet, twin = Sheet(f"maps/{file}"), Sheet(f"twins/{file}")
@@ -200,17 +193,13 @@ def read_twins(file):
     return sheet, twin
 
 
-def check_run(rows, coast, view, options, reach_km, calm_knots, pair, whirls):
+def check_run(rows, view, options, reach_km, calm_knots, pair, whirls):
     """`reach_km`, `calm_knots` and `pair` are what the command line's `options` should come to.
-    `whirls` has the number of them in each season that has any."""
-    Path("winds.csv").write_text("\n".join(["season,lat,lon,from,knots", *rows]))
-    command = [
-        os.environ["PROGRAM"], "winds.csv", "--coast", coast, "--size", "300",
-        "--view", ",".join(map(str, view)), *options,
-    ]
-    printed = check_output([*command, "--out", "maps"], text=True)
-    assert check_output([*command, "--out", "twins", "--seed", "7"], text=True) == printed
-    *season_lines, reversal_line = (line.split(": ") for line in printed.splitlines())
+    `whirls` has the number of them in each season that has any. The coast is coast.geojson."""
+    options = f"--coast coast.geojson --size 300 --view {','.join(map(str, view))} {options}"
+    printed = draw(rows, options)
+    assert draw(rows, f"{options} --seed 7", out="twins") == printed
+    *season_lines, reversal_line = (line.split(": ") for line in printed)
     names = dict.fromkeys(row.split(",")[0] for row in rows)
     seasons = {name: model.Season(rows, name, view, reach_km) for name in names}
     top_knots = max(float(row.split(",")[-1]) for row in rows) // 5 * 5 + 5
@@ -228,7 +217,7 @@ def check_run(rows, coast, view, options, reach_km, calm_knots, pair, whirls):
         check_arrows(sheet, "pale", season)
         check_whirls(sheet, season, summary, whirls.get(season.name, 0))
         check_border(sheet, view)
-        check_coasts(sheet, view, coast)
+        check_coasts(sheet, view)
 
     file, summary = reversal_line
     assert file == "reversal.svg"
@@ -248,11 +237,11 @@ def check_run(rows, coast, view, options, reach_km, calm_knots, pair, whirls):
     check_arrows(sheet, "pale", first)
     check_arrows(sheet, "dark", second)
     check_border(sheet, view)
-    check_coasts(sheet, view, coast)
+    check_coasts(sheet, view)
 
     # The work is split among the cores, and the maps mustn't depend on how many there are.
     if hasattr(os, "sched_setaffinity"):
         os.sched_setaffinity(0, {min(os.sched_getaffinity(0))})
-    assert check_output([*command, "--out", "again"], text=True) == printed
+    assert draw(rows, options, out="again") == printed
     for path in Path("maps").iterdir():
         assert path.read_bytes() == Path("again", path.name).read_bytes(), path

@@ -31,7 +31,7 @@ geometries = [
     {"type": "LineString", "coordinates": [[167, -46], [174, -41], [178, -38]]},
     {"type": "Point", "coordinates": [-175.2, -21.1]},
 ]
-Path("coast.json").write_text(json.dumps({
+Path("coast.geojson").write_text(json.dumps({
     "type": "FeatureCollection",
     "features": [
         {"type": "Feature", "properties": {"name": "Tonga"}, "geometry": geometry}
@@ -41,9 +41,8 @@ Path("coast.json").write_text(json.dumps({
 
 check_run(
     rows,
-    Path("coast.json"),
     View(160, -53, 197, -15),
-    options="--reach 450 --calm 5.5 --compare Trades --compare Eddies".split(),
+    options="--reach 450 --calm 5.5 --compare Trades --compare Eddies",
     reach_km=450,
     calm_knots=5.5,
     pair=("Trades", "Eddies"),

@@ -5,7 +5,7 @@ from copy import deepcopy
 from pathlib import Path
 from xml.etree.ElementTree import Element, ElementTree, SubElement
 
-from checks import draw
+from program import draw
 from renderers import RENDERERS
 from sheets import Sheet
 

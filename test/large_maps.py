@@ -5,7 +5,7 @@ from hashlib import sha256
 from math import cos, sin, tau
 from pathlib import Path
 
-from checks import draw
+from program import draw
 from renderers import RENDERERS
 from seams import check_drawn_whole
 from sheets import Sheet

@@ -3,34 +3,29 @@
 import json
 import os
 from pathlib import Path
-from subprocess import PIPE, run
+from subprocess import PIPE
 
-Path("winds.csv").write_text("season,lat,lon,from,knots\nWinter,10,60,45,15\nSummer,10,60,225,25\n")
+from program import run
 
-
-def draw(folder, stdout):
-    command = [os.environ["PROGRAM"], "winds.csv", "--size", "16", "--out", folder]
-    ran = run(command, stdout=stdout, stderr=PIPE, text=True)
-    return ran.returncode, ran.stderr
-
+ROWS = ["Winter,10,60,45,15", "Summer,10,60,225,25"]
 
 # As after `| head -1`, nobody is reading.
 reader, writer = os.pipe()
 os.close(reader)
-ending = draw("unread", writer)
+ran = run(ROWS, "--size 16", out="unread", stdout=writer, stderr=PIPE)
 assert sorted(os.listdir("unread")) == ["1-winter.svg", "2-summer.svg", "reversal.svg"]
-assert ending == (0, ""), ending
+assert (ran.returncode, ran.stderr) == (0, ""), ran
 
 if os.path.exists("/dev/full"):
     with open("/dev/full", "w") as full:
-        ending = draw("full", full)
-    assert ending == (3, "monsoon: standard output: the disk is full\n"), ending
+        ran = run(ROWS, "--size 16", out="full", stdout=full, stderr=PIPE)
+    assert (ran.returncode, ran.stderr) == (3, "monsoon: standard output: the disk is full\n"), ran
 
 # Nor does it matter if nobody reads that a harbor's name was left out.
 harbor = {"type": "Point", "coordinates": [60, 10]}
 Path("coast.json").write_text(
     json.dumps({"type": "Feature", "properties": {"name": "a" * 200}, "geometry": harbor})
 )
-command = [os.environ["PROGRAM"], *"winds.csv --size 16 --out unheard --coast coast.json".split()]
-assert run(command, stdout=writer, stderr=writer).returncode == 0
+ran = run(ROWS, "--size 16 --coast coast.json", out="unheard", stdout=writer, stderr=writer)
+assert ran.returncode == 0
 assert len(os.listdir("unheard")) == 3

@@ -9,7 +9,7 @@ from itertools import pairwise
 from math import radians
 from pathlib import Path
 
-from checks import draw
+from program import draw
 from renderers import RENDERERS, contrast
 from sheets import Sheet, numbers, outlines
 

@@ -5,7 +5,8 @@ import random
 from pathlib import Path
 
 import model
-from checks import check_speeds, draw
+from checks import check_speeds
+from program import draw
 from sheets import Sheet
 
 EXAMPLE = Path(__file__).resolve().parent.parent / "example"

@@ -5,7 +5,7 @@ import shutil
 from math import cos, dist, sin, tau
 from pathlib import Path
 
-from checks import draw
+from program import draw
 from renderers import RENDERERS
 from sheets import Sheet
 

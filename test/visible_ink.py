@@ -8,7 +8,8 @@ from pathlib import Path
 from statistics import mean
 
 import model
-from checks import check_arrows, check_whirls, draw
+from checks import check_arrows, check_whirls
+from program import draw
 from renderers import RENDERERS, contrast, luminance
 from sheets import Sheet, numbers, outlines, texts
 

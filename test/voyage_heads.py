@@ -7,7 +7,7 @@ from math import dist
 from pathlib import Path
 from statistics import mean
 
-from checks import draw
+from program import draw
 from renderers import RENDERERS
 from sheets import Sheet
 

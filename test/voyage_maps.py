@@ -9,7 +9,7 @@ from pathlib import Path
 from xml.etree.ElementTree import tostring
 
 import model
-from checks import draw
+from program import draw
 from sheets import Sheet
 from voyage_model import Passage, legs
 
