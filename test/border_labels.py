@@ -2,6 +2,7 @@
 """Renders maps with room around the sheet, and checks that no word strays into it."""
 from pathlib import Path
 
+from inputs import write_voyages
 from program import draw
 from renderers import RENDERERS
 from sheets import Sheet, texts
@@ -49,9 +50,7 @@ for view in (
 
 # The list of voyages is whole, however long it is and however wide its names are.
 names = ["W" * 300, "mw" * 150, "Щ" * 200, "The long way round to Kilwa " * 12, *"ABCDEFGHIJKL"]
-Path("voyages.csv").write_text(
-    "voyage,harbor,lat,lon\n" + "".join(f"{name},,-12,45\n{name},,-13,45\n" for name in names)
-)
+write_voyages(f"{name},,{lat},45" for name in names for lat in (-12, -13))
 view = "40,-13,50,-12"
 draw(ROWS, f"--size 16 --view {view} --voyages voyages.csv")
 entries = Sheet("maps/1-winter.svg").root.findall("g/g[@class='listed']")

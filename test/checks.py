@@ -1,5 +1,4 @@
 """Compares saved maps with the model. `check_run` draws a set of them, and makes every check."""
-import json
 import os
 from cmath import rect
 from collections import Counter, defaultdict
@@ -9,6 +8,7 @@ from pathlib import Path
 from statistics import mean, median
 
 import model
+from inputs import read_coast
 from program import draw
 from sheets import Sheet, oklab
 
@@ -163,7 +163,7 @@ def check_border(sheet, view):
 def check_coasts(sheet, view):
     """Every feature of coast.geojson has to be in view."""
     outlines, harbors = {"land": [], "shore": []}, {}
-    for feature in json.loads(Path("coast.geojson").read_text())["features"]:
+    for feature in read_coast():
         kind, coordinates = feature["geometry"]["type"], feature["geometry"]["coordinates"]
         if kind == "Point":
             harbors[feature["properties"]["name"]] = coordinates

@@ -1,12 +1,11 @@
 #!/usr/bin/env python3
 """Checks maps that are unlike the example's: a tall view across the date line and far from the
 equator, with three seasons, whirls that turn both ways, and another reach and calm."""
-import json
 from cmath import phase
 from math import cos, degrees, sin
-from pathlib import Path
 
 from checks import check_run
+from inputs import feature, harbor, write_coast
 from model import View
 
 # Each gives north + east * 1j in knots, where x is across the view and y is up it.
@@ -26,18 +25,11 @@ for name, wind_at in SEASONS.items():
 
 island = [[-178, -40], [-170, -41], [-173, -30], [-178, -40]]
 lake = [[-175, -38], [-172, -38], [-173, -35], [-175, -38]]
-geometries = [
-    {"type": "Polygon", "coordinates": [island, lake]},
-    {"type": "LineString", "coordinates": [[167, -46], [174, -41], [178, -38]]},
-    {"type": "Point", "coordinates": [-175.2, -21.1]},
-]
-Path("coast.geojson").write_text(json.dumps({
-    "type": "FeatureCollection",
-    "features": [
-        {"type": "Feature", "properties": {"name": "Tonga"}, "geometry": geometry}
-        for geometry in geometries
-    ],
-}))
+write_coast(
+    feature("Polygon", [island, lake], name="Tonga"),
+    feature("LineString", [[167, -46], [174, -41], [178, -38]], name="Tonga"),
+    harbor("Tonga", -175.2, -21.1),
+)
 
 check_run(
     rows,

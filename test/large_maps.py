@@ -1,10 +1,9 @@
 #!/usr/bin/env python3
 """Renders maps that are large enough to print."""
-import json
 from hashlib import sha256
 from math import cos, sin, tau
-from pathlib import Path
 
+from inputs import feature, write_coast
 from program import draw
 from renderers import RENDERERS
 from seams import check_drawn_whole
@@ -37,12 +36,12 @@ def write_islands(count, corners):
         [[(round(44 + 4 * at + cos(angle), 5), round(9 * sin(angle), 5)) for angle in angles]]
         for at in range(count)
     ]
-    Path("coast.json").write_text(json.dumps({"type": "MultiPolygon", "coordinates": islands}))
+    write_coast(feature("MultiPolygon", islands))
 
 
 # Neither the paint nor any island is too large alone, but together they come to over 10 MB. In a
 # calm, no arrows come between them in the file.
 write_islands(3, 60_000)
-draw(ROWS, "--view 40,-20,80,20 --coast coast.json --calm 20")
+draw(ROWS, "--view 40,-20,80,20 --coast coast.geojson --calm 20")
 for render in RENDERERS:
     render("maps/reversal.svg", 335, 366)

@@ -1,10 +1,9 @@
 #!/usr/bin/env python3
 """Runs the built program when its printed lines can't be delivered."""
-import json
 import os
-from pathlib import Path
 from subprocess import PIPE
 
+from inputs import harbor, write_coast
 from program import run
 
 ROWS = ["Winter,10,60,45,15", "Summer,10,60,225,25"]
@@ -22,10 +21,7 @@ if os.path.exists("/dev/full"):
     assert (ran.returncode, ran.stderr) == (3, "monsoon: standard output: the disk is full\n"), ran
 
 # Nor does it matter if nobody reads that a harbor's name was left out.
-harbor = {"type": "Point", "coordinates": [60, 10]}
-Path("coast.json").write_text(
-    json.dumps({"type": "Feature", "properties": {"name": "a" * 200}, "geometry": harbor})
-)
-ran = run(ROWS, "--size 16 --coast coast.json", out="unheard", stdout=writer, stderr=writer)
+write_coast(harbor("a" * 200, 60, 10))
+ran = run(ROWS, "--size 16 --coast coast.geojson", out="unheard", stdout=writer, stderr=writer)
 assert ran.returncode == 0
 assert len(os.listdir("unheard")) == 3

@@ -1,19 +1,17 @@
 #!/usr/bin/env python3
 """Renders maps with and without their wind's marks, and checks that each stands out 3 to 1."""
-import json
 import re
-import shutil
 from cmath import rect
 from collections import defaultdict
 from itertools import pairwise
 from math import radians
 from pathlib import Path
 
+from inputs import copy_example, example_readings, feature, harbor, write_coast, write_voyages
 from program import draw
 from renderers import RENDERERS, contrast
 from sheets import Sheet, numbers, outlines
 
-EXAMPLE = Path(__file__).resolve().parent.parent / "example"
 ZOOM = 2
 
 # Contrast depends on nothing but luminance, so these waves from black to white stand for any paint.
@@ -86,10 +84,10 @@ def storm(season, lat, lon, knots):
 
 # One storm is on the gold of the fastest winds, and the other is on land.
 mainland = [[35, 12], [85, 12], [85, 28], [35, 28], [35, 12]]
-Path("coast.json").write_text(json.dumps({"type": "Polygon", "coordinates": [mainland]}))
+write_coast(feature("Polygon", [mainland]))
 rows = [*storm("Sea", 0, 60, 29), "Sea,20,45,45,25", "Sea,-12,75,45,25"]
 rows += [*storm("Land", 20, 75, 10), "Land,20,45,225,25", "Land,-12,75,225,25"]
-assert draw(rows, "--size 600 --view 30,-22,92,31 --reach 200 --coast coast.json") == [
+assert draw(rows, "--size 600 --view 30,-22,92,31 --reach 200 --coast coast.geojson") == [
     "1-sea.svg: 10 readings, wind on 1.3% of the map, 1 whirl",
     "2-land.svg: 10 readings, wind on 1.4% of the map, 1 whirl",
     "reversal.svg: 100.0% reversing, 0.0% turning, 0.0% steady, 0.0% calm",
@@ -98,29 +96,24 @@ check_contrast("maps/1-sea.svg", {"whirl"})
 check_contrast("maps/2-land.svg", {"pale", "whirl"})
 
 # From Lamu to Kilwa, the south-west monsoon has arrows on land, and on fast colors at sea.
-shutil.copy(EXAMPLE / "coast.geojson", "coast.json")
-rows = (EXAMPLE / "winds.csv").read_text().splitlines()[1:]
-draw(rows, "--size 300 --view 38,-10,42,-2 --nearby --coast coast.json")
+copy_example("coast.geojson")
+draw(example_readings(), "--size 300 --view 38,-10,42,-2 --nearby --coast coast.geojson")
 check_contrast("maps/2-south-west-monsoon.svg", {"pale"})
 
 # Here the marks are on every gray, at sea, on land, in a lake, and under or over whatever else is
 # drawn. In winter a shore line runs along a row of arrows at sea, and a route along one on land.
 rows = ["Winter,0,56,90,12", *storm("Storms", 0, 52, 29), *storm("Storms", 0, 60, 4)]
-features = [
-    ("", "Polygon", [[[56, -3], [63, -3], [63, 3], [56, 3]], [[57, 1], [59, 1], [57, 2.5]]]),
-    ("", "LineString", [[50, 1.52], [55, 1.52]]),
-    ("", "LineString", [[50, 1.6], [55, 1.6]]),
-    ("East", "Point", [60.33, 1.52]),
-    ("West", "Point", [59.83, 1.52]),
-]
-Path("coast.json").write_text(json.dumps({"type": "FeatureCollection", "features": [
-    {"type": "Feature", "properties": {"name": name}, "geometry": {"type": kind, "coordinates": at}}
-    for name, kind, at in features
-]}))
-Path("voyages.csv").write_text("voyage,harbor,lat,lon\nUpriver,East,,\nUpriver,West,,\n")
+write_coast(
+    feature("Polygon", [[[56, -3], [63, -3], [63, 3], [56, 3]], [[57, 1], [59, 1], [57, 2.5]]]),
+    feature("LineString", [[50, 1.52], [55, 1.52]]),
+    feature("LineString", [[50, 1.6], [55, 1.6]]),
+    harbor("East", 60.33, 1.52),
+    harbor("West", 59.83, 1.52),
+)
+write_voyages(["Upriver,East,,", "Upriver,West,,"])
 draw(
     rows,
-    "--size 200 --view 50,-2,62,2 --reach 800 --calm 1 --coast coast.json --voyages voyages.csv",
+    "--size 200 --view 50,-2,62,2 --reach 800 --calm 1 --coast coast.geojson --voyages voyages.csv",
 )
 winter = Sheet("maps/1-winter.svg")
 width, height = winter.extent

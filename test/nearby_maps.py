@@ -6,10 +6,9 @@ from pathlib import Path
 
 import model
 from checks import check_speeds
+from inputs import example_readings
 from program import draw
 from sheets import Sheet
-
-EXAMPLE = Path(__file__).resolve().parent.parent / "example"
 
 
 def check_nearby(rows, view, reach_km, size):
@@ -39,7 +38,7 @@ def check_nearby(rows, view, reach_km, size):
 
 
 # The coast from Lamu to Kilwa, where the south-west monsoon only runs from 13 knots to 16.
-rows = (EXAMPLE / "winds.csv").read_text().splitlines()[1:]
+rows = example_readings()
 view = model.View(38, -10, 42, -2)
 for sheet in check_nearby(rows, view, 600, size=300):
     assert sheet.subtitle.endswith(" 7 readings")

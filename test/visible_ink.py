@@ -1,6 +1,5 @@
 #!/usr/bin/env python3
 """Renders maps, and checks that a visitor can see their arrows, whirls, routes and words."""
-import json
 import re
 from cmath import rect
 from math import dist, radians
@@ -9,6 +8,7 @@ from statistics import mean
 
 import model
 from checks import check_arrows, check_whirls
+from inputs import feature, harbor, write_coast, write_voyages
 from program import draw
 from renderers import RENDERERS, contrast, luminance
 from sheets import Sheet, numbers, outlines, texts
@@ -43,11 +43,11 @@ def check_whirls_show(sheet, picture):
 
 def check_leaders_show(sheet, picture):
     """Each is a dark line that stands out from its ground, and ends at its harbor's name."""
-    for harbor in sheet.frame.findall("g/path[@class='leader']/.."):
-        [[_, end]] = outlines(harbor.find("path[@class='leader']"))
-        [(_, _, name_x, baseline)] = texts(harbor.find("text"))
+    for mark in sheet.frame.findall("g/path[@class='leader']/.."):
+        [[_, end]] = outlines(mark.find("path[@class='leader']"))
+        [(_, _, name_x, baseline)] = texts(mark.find("text"))
         assert dist(end, (name_x, baseline - 5)) <= 11
-        x, y = sheet.on_sheet(sheet.point(*numbers(harbor.get("transform"))))
+        x, y = sheet.on_sheet(sheet.point(*numbers(mark.get("transform"))))
         steps = (-1, -0.5, 0, 0.5, 1)
         near = [(x + 0.7 * end[0] + a, y + 0.7 * end[1] + b) for a in steps for b in steps]
         darkest, *_, lightest = sorted((color_at(picture, *at) for at in near), key=luminance)
@@ -128,44 +128,37 @@ check_whirls(sheet, storm, printed[0], 1)
 check_ink("maps/1-storm.svg")
 
 # This has what the storm's map lacks: dark arrows, and a harbor's name on the paint between them.
-harbor = {"type": "Point", "coordinates": [59, 1.37]}
-Path("coast.json").write_text(
-    json.dumps({"type": "Feature", "properties": {"name": "Mombasa"}, "geometry": harbor})
-)
-draw(["Winter,0,60,45,10", "Summer,0,60,225,10"], "--size 100 --view 56,-2,64,2 --coast coast.json")
+write_coast(harbor("Mombasa", 59, 1.37))
+rows = ["Winter,0,60,45,10", "Summer,0,60,225,10"]
+draw(rows, "--size 100 --view 56,-2,64,2 --coast coast.geojson")
 sheet = Sheet("maps/reversal.svg")
 assert list(sheet.arrows("dark")) and "Mombasa" in sheet.harbors()
 check_ink("maps/reversal.svg")
 
 # Where harbors crowd, some names are on leaders. In a calm, there are no arrows for them to hide.
-harbors = {"type": "MultiPoint", "coordinates": [[59, 0]] * 6}
-Path("coast.json").write_text(
-    json.dumps({"type": "Feature", "properties": {"name": "Lamu"}, "geometry": harbors})
-)
-draw(["Winter,0,60,45,1", "Summer,0,60,225,1"], "--size 100 --view 56,-1,64,1 --coast coast.json")
+write_coast(feature("MultiPoint", [[59, 0]] * 6, name="Lamu"))
+rows = ["Winter,0,60,45,1", "Summer,0,60,225,1"]
+draw(rows, "--size 100 --view 56,-1,64,1 --coast coast.geojson")
 assert Sheet("maps/reversal.svg").frame.findall("g/path[@class='leader']")
 check_ink("maps/reversal.svg")
 
 # One route runs from the darkest paint to the brightest, and under a harbor's name. Another runs
 # right along an arrow, and a third is all on land, between two harbors.
-features = [
-    ("Sur", "Point", [60.3, -0.012]),
-    ("East", "Point", [60.75, -0.29]),
-    ("West", "Point", [60.25, -0.29]),
-    ("", "Polygon", [[[60.2, -0.25], [60.8, -0.25], [60.8, -0.4], [60.2, -0.4]]]),
-]
-Path("coast.json").write_text(json.dumps({"type": "FeatureCollection", "features": [
-    {"type": "Feature", "properties": {"name": name}, "geometry": {"type": kind, "coordinates": at}}
-    for name, kind, at in features
-]}))
-Path("voyages.csv").write_text(
-    "voyage,harbor,lat,lon\nAcross,,0,59.1\nAcross,,0,61.5\n"
-    "Downwind,,0.3,59.56\nDownwind,,0.05,59.56\nUpriver,West,,\nUpriver,East,,\n"
+write_coast(
+    harbor("Sur", 60.3, -0.012),
+    harbor("East", 60.75, -0.29),
+    harbor("West", 60.25, -0.29),
+    feature("Polygon", [[[60.2, -0.25], [60.8, -0.25], [60.8, -0.4], [60.2, -0.4]]]),
 )
+write_voyages([
+    "Across,,0,59.1", "Across,,0,61.5",
+    "Downwind,,0.3,59.56", "Downwind,,0.05,59.56",
+    "Upriver,West,,", "Upriver,East,,",
+])
 draw(
     ["Winter,0,59,0,2", "Winter,0,61,0,29", "Summer,0,60,180,10"],
     "--size 100 --view 59,-0.35,61,0.3 --reach 160 --calm 1 "
-    "--coast coast.json --voyages voyages.csv",
+    "--coast coast.geojson --voyages voyages.csv",
 )
 sheet = Sheet("maps/1-winter.svg")
 assert len(sheet.route_parts("route")) == 3 and sheet.route_parts("day")

@@ -2,16 +2,15 @@
 """Renders crowded voyages, and checks that no day's mark or line covers an arrowhead."""
 import random
 import re
-import shutil
 from math import dist
 from pathlib import Path
 from statistics import mean
 
+from inputs import copy_example, example_readings, write_voyages
 from program import draw
 from renderers import RENDERERS
 from sheets import Sheet
 
-EXAMPLE = Path(__file__).resolve().parent.parent / "example"
 WORLD = "--size 120 --view -180,-70,180,70 --voyages voyages.csv"
 PINK = (255, 111, 177)
 ZOOM = 2
@@ -42,9 +41,7 @@ def check_heads(path, least_count, least_pink=0.5):
 
 
 # In a view of the world, a day's sailing is shorter than its mark.
-Path("voyages.csv").write_text(
-    "voyage,harbor,lat,lon\nWest,,15,62\nWest,,-5,48\nEast,,15,48\nEast,,-5,62\n"
-)
+write_voyages(["West,,15,62", "West,,-5,48", "East,,15,48", "East,,-5,62"])
 assert draw(["Winter,5,55,0,9", "Summer,5,55,180,9"], f"{WORLD} --reach 2000")[3:] == [
     line for name in ("West", "East") for line in (
         f"{name}: 2,707 km",
@@ -55,18 +52,17 @@ assert draw(["Winter,5,55,0,9", "Summer,5,55,180,9"], f"{WORLD} --reach 2000")[3
 check_heads("maps/1-winter.svg", 2)
 check_heads("maps/2-summer.svg", 2)
 
-for file in ("coast.geojson", "voyages.csv"):
-    shutil.copy(EXAMPLE / file, file)
-draw((EXAMPLE / "winds.csv").read_text().splitlines()[1:], f"{WORLD} --coast coast.geojson")
+copy_example("coast.geojson", "voyages.csv")
+draw(example_readings(), f"{WORLD} --coast coast.geojson")
 check_heads("maps/1-north-east-monsoon.svg", 4)
 
 # These cross each other at every scale, and sail one way or both, in a strong wind and a light one.
 # In such a crowd, a number or a wind's arrow may have nowhere to go but over an arrowhead.
 rng = random.Random(1)
-Path("voyages.csv").write_text("voyage,harbor,lat,lon\n" + "".join(
-    f"{number},,{rng.uniform(-5, 5)},{rng.uniform(50, 60)}\n"
+write_voyages(
+    f"{number},,{rng.uniform(-5, 5)},{rng.uniform(50, 60)}"
     for number in range(25) for _ in range(2)
-))
+)
 for view in ("49,-6,61,6", "20,-10,90,10", "-180,-20,180,20"):
     options = f"--size 60 --view {view} --reach 2000 --calm 1 --voyages voyages.csv"
     draw(["Strong,0,55,0,20", "Light,0,55,90,1.5"], options)

@@ -1,7 +1,6 @@
 #!/usr/bin/env python3
 """Sails voyages, and compares what's printed and what's saved with the model."""
 import csv
-import json
 import random
 import shutil
 from collections import defaultdict
@@ -9,11 +8,10 @@ from pathlib import Path
 from xml.etree.ElementTree import tostring
 
 import model
+from inputs import copy_example, example_readings, harbors_in, read_coast, write_voyages
 from program import draw
 from sheets import Sheet
 from voyage_model import Passage, legs
-
-EXAMPLE = Path(__file__).resolve().parent.parent / "example"
 
 
 def on_map(sheet, view, place):
@@ -90,16 +88,12 @@ def check_voyages(rows, voyages, view, options):
     return endings
 
 
-for file in ("coast.geojson", "voyages.csv"):
-    shutil.copy(EXAMPLE / file, file)
-harbors = {
-    feature["properties"]["name"]: feature["geometry"]["coordinates"][::-1]
-    for feature in json.loads(Path("coast.geojson").read_text())["features"]
-}
+copy_example("coast.geojson", "voyages.csv")
+harbors = {name: (lat, lon) for name, (lon, lat) in harbors_in(read_coast())}
 voyages = defaultdict(list)
 for name, harbor, lat, lon in csv.reader(Path("voyages.csv").read_text().splitlines()[1:]):
     voyages[name].append(harbors[harbor] if harbor else (float(lat), float(lon)))
-rows = (EXAMPLE / "winds.csv").read_text().splitlines()[1:]
+rows = example_readings()
 endings = check_voyages(rows, voyages, model.View(30, -22, 92, 31), "--coast coast.geojson")
 assert "Muscat to Zanzibar" in voyages
 assert endings == {(None, "headwind"), ("headwind", None), ("calm", "headwind")}
@@ -117,9 +111,7 @@ for number in range(60):
         (lat + rng.uniform(-2, 2), lon + rng.uniform(-4, 4) - rng.choice((0, 360)))
         for _ in range(rng.choice((2, 2, 3)))
     ]
-Path("voyages.csv").write_text("voyage,harbor,lat,lon\n" + "".join(
-    f"{name},,{lat},{lon}\n" for name, stops in voyages.items() for lat, lon in stops
-))
+write_voyages(f"{name},,{lat},{lon}" for name, stops in voyages.items() for lat, lon in stops)
 endings = check_voyages(rows, voyages, model.View(155, -68, 205, -42), "")
 assert {out for out, _ in endings} == {None, "blank", "calm", "headwind"}
 assert (None, None) in endings
