@@ -5,14 +5,11 @@ from cmath import rect
 from collections import defaultdict
 from itertools import pairwise
 from math import radians
-from pathlib import Path
 
 from inputs import copy_example, example_readings, feature, harbor, write_coast, write_voyages
 from program import draw
-from renderers import RENDERERS, contrast
+from renderers import RENDERERS, Rendering, contrast
 from sheets import Sheet, numbers, outlines
-
-ZOOM = 2
 
 # Contrast depends on nothing but luminance, so these waves from black to white stand for any paint.
 GRAYS = """
@@ -45,8 +42,8 @@ def with_only(kind, svg):
 
 def best_contrast(marked, bare, middle, across):
     """This looks 5 units each way, to reach the edge of an arrow's head."""
-    points = (ZOOM * (middle + across * step / 4) for step in range(-20, 21))
-    ratios = [contrast(*(each.color(at.real, at.imag) for each in (marked, bare))) for at in points]
+    points = (middle + across * step / 4 for step in range(-20, 21))
+    ratios = [contrast(marked.color(at), bare.color(at)) for at in points]
     return max(max(ratios), 1 / min(ratios))
 
 
@@ -58,19 +55,16 @@ def check_contrast(path, kinds, paint=None):
     for kind, *section in cross_sections(sheet):
         sections[kind].append(section)
     assert sections.keys() == kinds, sheet.title
-    svg = re.sub('<g class="harbor".*?</g>', "", Path(path).read_text(), flags=re.S)
+    svg = re.sub('<g class="harbor".*?</g>', "", sheet.path.read_text(), flags=re.S)
     if paint:
         svg, count = re.subn("<g class='paint'.*?</g>", paint, svg, flags=re.S)
         assert count == 1
-    size = [round(side * ZOOM) for side in sheet.size]
     for render in RENDERERS:
-        Path("bare.svg").write_text(with_only(None, svg))
-        bare = render("bare.svg", *size)
+        bare = Rendering(render, sheet, with_only(None, svg))
         for kind in sorted(kinds):
-            Path("marked.svg").write_text(with_only(kind, svg))
-            marked = render("marked.svg", *size)
+            marked = Rendering(render, sheet, with_only(kind, svg))
             for middle, across in sections[kind]:
-                best = best_contrast(marked, bare, complex(*sheet.corner) + middle, across)
+                best = best_contrast(marked, bare, middle, across)
                 assert best >= 3, (render.__name__, sheet.title, kind, middle, round(best, 2))
 
 
@@ -116,8 +110,7 @@ draw(
     "--size 200 --view 50,-2,62,2 --reach 800 --calm 1 --coast coast.geojson --voyages voyages.csv",
 )
 winter = Sheet("maps/1-winter.svg")
-width, height = winter.extent
-middles = [complex(x * width, y * height) for (x, y), _ in winter.arrows("pale")]
+middles = [winter.in_units(point) for point, _ in winter.arrows("pale")]
 [(start, end)] = winter.route_parts("route")
 assert any(abs(middle - (start + end) / 2) < 0.5 for middle in middles)
 for file, kinds in {

@@ -4,7 +4,7 @@ from math import cos, dist, sin, tau
 
 from inputs import copy_example, feature, write_coast
 from program import draw
-from renderers import RENDERERS
+from renderers import RENDERERS, Rendering
 from sheets import Sheet
 
 LAND = (233, 217, 182)
@@ -16,9 +16,9 @@ def check_land(view, expected):
     draw(FAR_WINDS, f"--size 16 --view {view} --coast coast.geojson")
     sheet = Sheet("maps/1-winter.svg")
     for render in RENDERERS:
-        picture = render("maps/1-winter.svg", *map(round, sheet.size))
+        shown = Rendering(render, sheet, zoom=1)
         for point, is_land in expected.items():
-            color = picture.color(*sheet.on_sheet(point))
+            color = shown.color(sheet.in_units(point))
             wanted = LAND if is_land else sheet.swatches()["Blank"]
             assert dist(color, wanted) < 12, (render.__name__, view, point, color)
 

@@ -80,6 +80,29 @@ def chromium(path, width, height, unlimited=False):
     return picture
 
 
+class Rendering:
+    """A whole sheet as one renderer draws it, or `edited`, which is its SVG with some change.
+    At the default zoom, the thinnest mark covers whole pixels."""
+
+    def __init__(self, render, sheet, edited=None, zoom=2):
+        path = sheet.path
+        if edited is not None:
+            path = Path("edited.svg")
+            path.write_text(edited)
+        self.corner, self.zoom = complex(*sheet.corner), zoom
+        self.picture = render(path, *(round(side * zoom) for side in sheet.size))
+
+    def color(self, at):
+        """`at` is x + y * 1j in the sheet's units, from the map's top left corner."""
+        pixel = (self.corner + at) * self.zoom
+        return self.picture.color(pixel.real, pixel.imag)
+
+    def colors_in(self, *edges):
+        """Every pixel of a box, by its left, top, right and bottom from the sheet's own corner."""
+        left, top, right, bottom = (round(edge * self.zoom) for edge in edges)
+        return [self.picture.color(x, y) for x in range(left, right) for y in range(top, bottom)]
+
+
 FOUND = {librsvg: find_library("rsvg-2"), chromium: shutil.which("chromium")}
 RENDERERS = [render for render, found in FOUND.items() if found]
 

@@ -6,6 +6,7 @@ import zlib
 from collections import defaultdict
 from itertools import accumulate
 from math import dist
+from pathlib import Path
 from xml.etree import ElementTree
 
 
@@ -75,6 +76,7 @@ def read_paint(group):
 
 class Sheet:
     def __init__(self, path):
+        self.path = Path(path)
         self.root = ElementTree.parse(path).getroot()
         for element in self.root.iter():
             element.tag = element.tag.split("{http://www.w3.org/2000/svg}")[1]
@@ -91,9 +93,9 @@ class Sheet:
     def point(self, x, y):
         return x / self.extent[0], y / self.extent[1]
 
-    def on_sheet(self, point):
-        """Where a point of the map is, in the sheet's units from its top left."""
-        return tuple(at + part * side for at, part, side in zip(self.corner, point, self.extent))
+    def in_units(self, point):
+        """A point as x + y * 1j in the sheet's units, from the map's top left corner."""
+        return complex(point[0] * self.extent[0], point[1] * self.extent[1])
 
     def color(self, x, y):
         at = y * (1 + 3 * self.width) + 1 + 3 * x

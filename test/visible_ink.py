@@ -3,62 +3,53 @@
 import re
 from cmath import rect
 from math import dist, radians
-from pathlib import Path
 from statistics import mean
 
 import model
 from checks import check_arrows, check_whirls
 from inputs import feature, harbor, write_coast, write_voyages
 from program import draw
-from renderers import RENDERERS, contrast, luminance
+from renderers import RENDERERS, Rendering, contrast, luminance
 from sheets import Sheet, numbers, outlines, texts
 
-# At this zoom, the thinnest mark covers whole pixels.
-ZOOM = 2
 
-
-def color_at(picture, x, y):
-    return picture.color(x * ZOOM, y * ZOOM)
-
-
-def check_arrows_show(sheet, picture):
+def check_arrows_show(sheet, shown):
     """Every piece of each shaft, and both barbs, are in the arrow's ink."""
     for ink, tone in (("pale", (255, 255, 255)), ("dark", (0, 0, 0))):
         for path in sheet.frame.findall(f"path[@class='arrow {ink}']"):
             for corners in outlines(path):
                 for start, end in zip(corners, corners[1:]):
-                    color = color_at(picture, *sheet.on_sheet(sheet.pointer(start, end)[0]))
+                    color = shown.color((complex(*start) + complex(*end)) / 2)
                     assert dist(color, tone) < 80, ("an arrow doesn't show", sheet.title, ink)
 
 
-def check_whirls_show(sheet, picture):
+def check_whirls_show(sheet, shown):
     """A gold ring goes most of the way round."""
     for heads in sheet.whirls():
-        x, y = map(mean, zip(*(sheet.on_sheet(point) for point, _ in heads)))
-        ring = (rect(20, radians(angle)) for angle in range(0, 360, 5))
-        colors = (color_at(picture, x + step.real, y + step.imag) for step in ring)
+        center = sum(sheet.in_units(point) for point, _ in heads) / len(heads)
+        colors = (shown.color(center + rect(20, radians(angle))) for angle in range(0, 360, 5))
         gold = mean(dist(color, (255, 210, 90)) < 50 for color in colors)
         assert gold > 0.7, ("a whirl doesn't show", sheet.title)
 
 
-def check_leaders_show(sheet, picture):
+def check_leaders_show(sheet, shown):
     """Each is a dark line that stands out from its ground, and ends at its harbor's name."""
     for mark in sheet.frame.findall("g/path[@class='leader']/.."):
         [[_, end]] = outlines(mark.find("path[@class='leader']"))
         [(_, _, name_x, baseline)] = texts(mark.find("text"))
         assert dist(end, (name_x, baseline - 5)) <= 11
-        x, y = sheet.on_sheet(sheet.point(*numbers(mark.get("transform"))))
+        along = complex(*numbers(mark.get("transform"))) + 0.7 * complex(*end)
         steps = (-1, -0.5, 0, 0.5, 1)
-        near = [(x + 0.7 * end[0] + a, y + 0.7 * end[1] + b) for a in steps for b in steps]
-        darkest, *_, lightest = sorted((color_at(picture, *at) for at in near), key=luminance)
+        near = [shown.color(along + complex(a, b)) for a in steps for b in steps]
+        darkest, *_, lightest = sorted(near, key=luminance)
         assert contrast(lightest, darkest) >= 4.5, ("a leader doesn't show", sheet.title)
 
 
-def check_routes_show(sheet, picture):
+def check_routes_show(sheet, shown):
     """Each line, arrowhead and day's mark is bright, and has a dark edge."""
     def tones(center, outward, reach):
         points = (center + outward / abs(outward) * step / 4 for step in range(4 * reach))
-        colors = [color_at(picture, *sheet.on_sheet(sheet.point(p.real, p.imag))) for p in points]
+        colors = [shown.color(point) for point in points]
         return colors[0], contrast(colors[0], min(colors, key=luminance))
 
     def is_pink(color, against_edge):
@@ -69,7 +60,7 @@ def check_routes_show(sheet, picture):
     covers += [(sum(corners) / 3, 13) for corners in sheet.route_parts("head")]
     covers += [(center, 6) for [center] in sheet.route_parts("day")]
     for points, reach in ((dict(sheet.arrows("pale")), 24), (sheet.harbors().values(), 50)):
-        covers += [(complex(x * sheet.extent[0], y * sheet.extent[1]), reach) for x, y in points]
+        covers += [(sheet.in_units(point), reach) for point in points]
     for start, end in sheet.route_parts("route"):
         points = (start + (end - start) * step / 200 for step in range(2, 199))
         bare = [at for at in points if all(abs(at - center) > reach for center, reach in covers)]
@@ -84,17 +75,14 @@ def check_routes_show(sheet, picture):
         assert tones(center, 1j, 5)[1] >= 10, ("a day's mark doesn't show", sheet.title)
 
 
-def check_words_show(sheet, picture, wordless):
+def check_words_show(sheet, shown, wordless):
     """Each text has dark letters on a light ground, in a box that it would fill in any font."""
     for text, anchor, x, y in texts(sheet.root):
         size = float(text.get("font-size", 14))
         width = 0.38 * size * len(text.text)
         left = x - width * {"start": 0, "middle": 0.5, "end": 1}[anchor]
-        box = [
-            (picture.color(column, row), wordless.color(column, row))
-            for column in range(round(left * ZOOM), round((left + width) * ZOOM))
-            for row in range(round((y - 0.6 * size) * ZOOM), round(y * ZOOM))
-        ]
+        edges = left, y - 0.6 * size, left + width, y
+        box = list(zip(shown.colors_in(*edges), wordless.colors_in(*edges)))
         lightest = max((color for color, _ in box), key=luminance)
         letters = mean(color != bare and contrast(lightest, color) >= 4.5 for color, bare in box)
         ground = mean(contrast(lightest, color) < 1.5 for color, _ in box)
@@ -103,15 +91,14 @@ def check_words_show(sheet, picture, wordless):
 
 def check_ink(path):
     sheet = Sheet(path)
-    Path("wordless.svg").write_text(re.sub("<text.*?</text>", "", Path(path).read_text()))
-    size = [round(side * ZOOM) for side in sheet.size]
+    wordless = re.sub("<text.*?</text>", "", sheet.path.read_text())
     for render in RENDERERS:
-        picture = render(path, *size)
-        check_arrows_show(sheet, picture)
-        check_whirls_show(sheet, picture)
-        check_leaders_show(sheet, picture)
-        check_routes_show(sheet, picture)
-        check_words_show(sheet, picture, render("wordless.svg", *size))
+        shown = Rendering(render, sheet)
+        check_arrows_show(sheet, shown)
+        check_whirls_show(sheet, shown)
+        check_leaders_show(sheet, shown)
+        check_routes_show(sheet, shown)
+        check_words_show(sheet, shown, Rendering(render, sheet, wordless))
 
 
 rows = ["Storm,2,60,90,20", "Storm,0,58,0,20", "Storm,-2,60,270,20", "Storm,0,62,180,20"]

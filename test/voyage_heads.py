@@ -3,25 +3,22 @@
 import random
 import re
 from math import dist
-from pathlib import Path
 from statistics import mean
 
 from inputs import copy_example, example_readings, write_voyages
 from program import draw
-from renderers import RENDERERS
+from renderers import RENDERERS, Rendering
 from sheets import Sheet
 
 WORLD = "--size 120 --view -180,-70,180,70 --voyages voyages.csv"
 PINK = (255, 111, 177)
-ZOOM = 2
 
 
-def colors_in(head, sheet, picture):
+def colors_over(head, rendering):
     """The colors all over an arrowhead, but for its very edge."""
-    a, b, c = (complex(*sheet.corner) + corner for corner in head)
+    a, b, c = head
     shares = [(i / 10, j / 10) for i in range(1, 9) for j in range(1, 10 - i)]
-    points = (ZOOM * (a + (b - a) * i + (c - a) * j) for i, j in shares)
-    return [picture.color(point.real, point.imag) for point in points]
+    return [rendering.color(a + (b - a) * i + (c - a) * j) for i, j in shares]
 
 
 def check_heads(path, least_count, least_pink=0.5):
@@ -29,13 +26,11 @@ def check_heads(path, least_count, least_pink=0.5):
     sheet = Sheet(path)
     heads = sheet.route_parts("head")
     assert len(heads) >= least_count, (sheet.title, len(heads))
-    svg = Path(path).read_text()
-    Path("bare.svg").write_text(re.sub("<path class='(route|day|tie).*?/>", "", svg))
-    size = [round(side * ZOOM) for side in sheet.size]
+    heads_only = re.sub("<path class='(route|day|tie).*?/>", "", sheet.path.read_text())
     for render in RENDERERS:
-        pictures = render(path, *size), render("bare.svg", *size)
+        renderings = Rendering(render, sheet), Rendering(render, sheet, heads_only)
         for head in heads:
-            shown, bare = (colors_in(head, sheet, picture) for picture in pictures)
+            shown, bare = (colors_over(head, rendering) for rendering in renderings)
             assert shown == bare, ("an arrowhead is covered", render.__name__, sheet.title, head)
             assert mean(dist(color, PINK) < 20 for color in shown) >= least_pink, (path, head)
 

@@ -17,8 +17,8 @@ from voyage_model import Passage, legs
 def on_map(sheet, view, place):
     """In the sheet's units, as x + y * 1j, and at the longitude that's nearest the view's."""
     lat, lon = place
-    x, y = view.locate(lat, lon - 360 * round((lon - (view.west + view.east) / 2) / 360))
-    return complex(x * sheet.extent[0], y * sheet.extent[1])
+    turns = round((lon - (view.west + view.east) / 2) / 360)
+    return sheet.in_units(view.locate(lat, lon - 360 * turns))
 
 
 def is_on(point, start, end):
