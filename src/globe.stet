@@ -1,4 +1,4 @@
-// Places on the Earth, which is taken to be a sphere.
+// Places on the Earth, which is taken to be a sphere, and the ways to write one longitude.
 import math { pi }
 import vectors { Vec3, vec3 }
 
@@ -8,6 +8,13 @@ pub type Latitude = F64 where -90.0 <= it <= 90.0, "must be -90 to 90 degrees"
 
 // Longitudes go on past 180, so that a map can cross the date line.
 pub type Longitude = F64 where -360.0 <= it <= 360.0, "must be -360 to 360 degrees"
+
+// Longitudes run from -360 to 360, so two for the same place are at most two turns apart. These are
+// the degrees to add to one, from west to east, to get every other that it could stand for.
+pub const whole_turns = [-720.0, -360.0, 0.0, 360.0, 720.0]
+
+// The same meridian as `lon`, written within half a turn of `other`. That may be past 360.
+pub fn written_near(lon: F64, other: F64) -> F64 { lon - 360.0 * ((lon - other) / 360.0).round() }
 
 pub data Place { lat: Latitude, lon: Longitude }
 

@@ -94,13 +94,10 @@ fn Shape.encloses(self, point: Point) -> Bool {
   crossings % 2 == 1
 }
 
-// Longitudes run from -360 to 360, so two for the same place are at most two turns apart.
-const turns = [0.0, -360.0, 360.0, -720.0, 720.0].map(east => vec2(east, 0.0))
-
 // The line in each turn where it's near the coast at all, which is usually just one.
 fn Land.copies_of(self, line: [Place]) -> List<List<Point>> {
   whole = @bounds else return []
-  copies = turns.map(turn => line.map(place => project(place) + turn))
+  copies = globe.whole_turns.map(turn => line.map(place => project(place) + vec2(turn, 0.0)))
   copies.filter(points => Bounds.around(points).overlaps(whole))
 }
 

@@ -20,15 +20,10 @@ fn is_level(start: Place, end: Place) -> Bool { (end.lat - start.lat).abs() < 1e
 
 fn rise(from_lat: F64, to_lat: F64) -> F64 { view.northing(to_lat) - view.northing(from_lat) }
 
-// The same place, with a longitude that's within half a turn of `lon`.
-fn written_near(place: Place, lon: F64) -> Place {
-  Place { ..place, lon: place.lon - 360.0 * ((place.lon - lon) / 360.0).round() }
-}
-
 // Goes the shorter way round the world.
 pub fn Leg.new(from: Place, to: Place) -> Leg {
-  start = written_near(from, 0.0)
-  end = written_near(to, start.lon)
+  start = Place { ..from, lon: globe.written_near(from.lon, 0.0) }
+  end = Place { ..to, lon: globe.written_near(to.lon, start.lon) }
   (east, north) = (end.lon - start.lon, end.lat - start.lat)
 
   // Rounding errors mustn't tell 359.9 from -0.1, or choose a way round between opposite places.

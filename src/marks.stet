@@ -21,17 +21,17 @@ pub fn path_through(points: [Vec2<F64>]) -> Text {
 }
 
 // A place may be written with a longitude that's whole turns away from the view's. This returns the
-// numbers of turns east that bring some of an outline between the view's sides.
+// turns, in degrees east, that bring some of an outline between the view's sides.
 pub fn turns_in_view(outline: [Place], area: View) -> List<F64> {
-  [-2.0, -1.0, 0.0, 1.0, 2.0].filter(turns => {
-    outline.any(place => place.lon + 360.0 * turns >= area.west)
-      and outline.any(place => place.lon + 360.0 * turns <= area.east)
+  globe.whole_turns.filter(turn => {
+    outline.any(place => place.lon + turn >= area.west)
+      and outline.any(place => place.lon + turn <= area.east)
   })
 }
 
-pub fn project(outline: [Place], area: View, turns: F64) -> List<Vec2<F64>> {
+pub fn project(outline: [Place], area: View, turn: F64) -> List<Vec2<F64>> {
   extent = area.extent(chart.map_side)
-  shift = vec2(360.0 * turns / (area.east - area.west), 0.0)
+  shift = vec2(turn / (area.east - area.west), 0.0)
   outline.map(place => (area.locate(place) + shift) * extent)
 }
 
@@ -41,16 +41,16 @@ fn place_under(point: Vec2<F64>, area: View) -> Place {
 
 pub fn points_in_view(place: Place, area: View) -> List<Vec2<F64>> {
   if not (area.south <= place.lat <= area.north) { return [] }
-  turns_in_view([place], area).flat_map(turns => project([place], area, turns))
+  turns_in_view([place], area).flat_map(turn => project([place], area, turn))
 }
 
 // Outlines are cut this far from the map's corner, where the cut can't be seen.
 const coast_bound = 2.0 * chart.map_side
 
 // A path that's too long for librsvg loses its finest detail, until it fits.
-fn coast_path(given: [Outline], area: View, turns: F64, is_ring: Bool) -> xml_limits.Attribute {
+fn coast_path(given: [Outline], area: View, turn: F64, is_ring: Bool) -> xml_limits.Attribute {
   var parts =
-    given.map(outline => outlines.clipped(project(outline, area, turns), coast_bound, is_ring))
+    given.map(outline => outlines.clipped(project(outline, area, turn), coast_bound, is_ring))
   var spacing = 0.05
   loop {
     path = parts
@@ -64,15 +64,15 @@ fn coast_path(given: [Outline], area: View, turns: F64, is_ring: Bool) -> xml_li
 }
 
 fn polygon(rings: [Outline], area: View) -> List<Html> {
-  turns_in_view(rings.first() else return [], area).map(turns => {
-    path = coast_path(rings, area, turns, is_ring: true)
+  turns_in_view(rings.first() else return [], area).map(turn => {
+    path = coast_path(rings, area, turn, is_ring: true)
     "<path class='land' d='{path}'/>\n"
   })
 }
 
 fn shore(outline: Outline, area: View) -> List<Html> {
-  turns_in_view(outline, area).map(turns => {
-    path = coast_path([copy outline], area, turns, is_ring: false)
+  turns_in_view(outline, area).map(turn => {
+    path = coast_path([copy outline], area, turn, is_ring: false)
     "<path class='shore-halo' d='{path}'/><path class='shore' d='{path}'/>\n"
   })
 }

@@ -20,8 +20,8 @@ const half_width = vec2(2.5, 2.5)
 
 fn stretches_of(leg: Leg, area: View) -> List<Stretch> {
   ends = [leg.start, leg.end]
-  marks.turns_in_view(ends, area).filter_map(turns => {
-    whole = marks.project(ends, area, turns)
+  marks.turns_in_view(ends, area).filter_map(turn => {
+    whole = marks.project(ends, area, turn)
     cut = outlines.within(
       whole,
       -half_width,

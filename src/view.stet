@@ -46,7 +46,7 @@ pub View is FromText {
 fn narrow_band(lons: [F64]) -> (F64, F64)? {
   // In such a band, each longitude is less than half a turn from any other.
   least = try lons.min()
-  nearby = lons.map(lon => lon - 360.0 * ((lon - least) / 360.0).round())
+  nearby = lons.map(lon => globe.written_near(lon, least))
   (west, east) = (try nearby.min(), try nearby.max())
 
   // Rounding errors mustn't decide which way round to go between opposite places.
@@ -112,8 +112,7 @@ pub fn View.place_at(self, point: Vec2<F64>) -> Place {
 // The place in the view, edges included, that's nearest to `place` over the globe.
 pub fn View.nearest_to(self, place: Place) -> Place {
   // The same meridian is the nearest at every latitude.
-  turns = ((place.lon - (@west + @east) / 2.0) / 360.0).round()
-  lon = (place.lon - 360.0 * turns).clamp(@west, @east)
+  lon = globe.written_near(place.lon, (@west + @east) / 2.0).clamp(@west, @east)
 
   // Meridians converge, so this one passes closest on the poleward side of the place. From over 90
   // degrees away, that's beyond the pole, and then either end of the edge may be the nearer.
