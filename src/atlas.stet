@@ -6,11 +6,13 @@ import unicode
 import vectors { Vec2, Vec3 }
 import ./arrows
 import ./blend { ReachKm, Survey }
-import ./change { CalmKnots, Change }
+import ./calms { CalmKnots }
+import ./change { Change }
 import ./chart { Sheet }
 import ./coast
 import ./field { Field }
 import ./flow { Flow }
+import ./globe
 import ./grid { Grid }
 import ./harbors
 import ./key
@@ -24,7 +26,6 @@ import ./strokes { Texture }
 import ./view { Resolution, View }
 import ./whirls
 import ./wind
-import ./globe
 
 pub data Plan {
   area: View,
@@ -257,14 +258,14 @@ pub fn Atlas.reversal_map(self, first: Study, second: Study) -> Plate uses nothi
       and drawn.picture.cells.size == second.winds.cells.size
       and every index, color in drawn.picture.cells {
         if first.winds.cells[index] is some(a) and second.winds.cells[index] is some(b) {
-          paint.is_shade_of(color, change.classify(a.wind, b.wind, change.calm_limit(@plan.calm)))
+          paint.is_shade_of(color, change.classify(a.wind, b.wind, calms.calm_limit(@plan.calm)))
         } else {
           color == paint.paper
         }
       }
   }
 
-  changes = change.compare(first.winds, second.winds, change.calm_limit(@plan.calm))
+  changes = change.compare(first.winds, second.winds, calms.calm_limit(@plan.calm))
 
   // The seasons' strokes line up where the wind reverses or holds, and cross where it turns.
   weave = grid.filled_by(changes.width, changes.height, (x, y) => {

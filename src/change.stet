@@ -1,21 +1,12 @@
 // Classes how the wind changes from one season to another.
 import parallel
+import ./angles { Angle, dot, turns_at_most }
+import ./calms { CalmLimit, blows }
 import ./field { Field }
 import ./grid { Grid }
 import ./wind { Wind }
 
 pub type Change = reversing | turning | steady | calm
-
-// A wind is calm below this speed. It can't be 0, since still air has no direction to compare.
-pub type CalmKnots = F64 where 0.01 <= it <= 250.0, "must be 0.01 to 250 knots"
-
-// The same, in a Wind's units.
-pub type CalmLimit = wind.Component where it > 0
-
-// This rounds down, so that a reading of exactly `knots` is never calm.
-pub fn calm_limit(knots: CalmKnots) -> CalmLimit {
-  (knots * F64(wind.units_per_knot)).floor().to_int() else panic("a limit is finite")
-}
 
 // A turn counts to the nearest degree, so that readings exactly 45 or 120 degrees apart don't fall
 // either way by rounding. These are the tangents, in ten-thousandths, of 45.5 degrees from the same
@@ -24,35 +15,11 @@ const steady_slope = 10_176
 const reversing_slope = 17_675
 const slope_unit = 10_000
 
-// Rounding can take most of a unit off a reading's speed, so one at the limit is allowed that much.
-pub fn is_calm(air: Wind, limit: CalmLimit) -> Bool {
-  air.east * air.east + air.north * air.north <= (limit - 1) * (limit - 1)
-}
-
-spec fn dot(a: Wind, b: Wind) -> Int { a.east * b.east + a.north * b.north }
-pub spec fn blows(air: Wind, limit: Int) -> Bool { dot(air, air) > (limit - 1) * (limit - 1) }
-spec fn cross(a: Wind, b: Wind) -> Int { a.east * b.north - a.north * b.east }
-
 // The claims' angles are worked out from degrees, so that they owe nothing to the slopes above.
-// Both parts are in billionths.
-pub data Angle { cosine: Int, sine: Int }
-
-pub fn Angle.of_degrees(degrees: F64) -> Angle {
-  [some(cosine), some(sine)] = [degrees.to_radians().cos(), degrees.to_radians().sin()].map(
-    part => (part * 1e9).round().to_int()
-  ) else panic("an angle is finite")
-  Angle { cosine, sine }
-}
-
 const just_steady = Angle.of_degrees(45.499)
 const just_past_steady = Angle.of_degrees(45.501)
 const nearly_reversing = Angle.of_degrees(119.499)
 const just_reversing = Angle.of_degrees(119.501)
-
-// The sine of `angle` minus the turn isn't negative, whichever way the wind turns.
-pub spec fn turns_at_most(a: Wind, b: Wind, angle: Angle) -> Bool {
-  angle.sine * dot(a, b) - angle.cosine * cross(a, b).abs() >= 0
-}
 
 pub fn classify(a: Wind, b: Wind, limit: CalmLimit) -> Change {
   claim (result == :calm) == not (blows(a, limit) and blows(b, limit))
@@ -69,7 +36,7 @@ pub fn classify(a: Wind, b: Wind, limit: CalmLimit) -> Change {
   claim if blows(a, limit) and b == a { result == :steady }
   claim if blows(a, limit) and b.east == -a.east and b.north == -a.north { result == :reversing }
 
-  if is_calm(a, limit) or is_calm(b, limit) { return :calm }
+  if calms.is_calm(a, limit) or calms.is_calm(b, limit) { return :calm }
 
   along: i128 = a.east * b.east + a.north * b.north
   across = i128((a.east * b.north - a.north * b.east).abs())

@@ -1,4 +1,5 @@
 import ./blend { Estimate }
+import ./calms { CalmKnots, calm_limit }
 
 type Degrees = Int where 0 <= it < 360
 type Breeze = Int where 3 <= it <= 250

@@ -5,7 +5,7 @@ import system
 import unicode
 import ./atlas { Atlas, Plan, Plate }
 import ./blend
-import ./change
+import ./calms
 import ./coast
 import ./harbors { Harbor }
 import ./logbook
@@ -24,7 +24,7 @@ data Options {
   view: View?,                   // the maps' edges in degrees, which otherwise fit the readings
   reach: blend.ReachKm = 600.0,  // leave blank what's farther than this from every reading
   nearby: Bool,                  // count and scale by just the readings that reach the view
-  calm: change.CalmKnots = 3.0,  // a wind slower than this is calm
+  calm: calms.CalmKnots = 3.0,   // a wind slower than this is calm
   compare: List<Text>,           // give this twice, to choose two seasons from more
   size: view.Resolution = 1500,  // pixels along a map's longer side
   seed: Int = 1,                 // chooses the noise that's smeared

@@ -1,7 +1,8 @@
 // Sails voyages on a season's winds. These are blended at each step's own middle, and not read off
 // a map, so that the results owe nothing to its size or its view.
+import ./angles { Angle, turns_at_most }
 import ./blend { Estimate, ReachKm, Survey }
-import ./change { Angle, CalmKnots, CalmLimit, blows, turns_at_most }
+import ./calms { CalmKnots, CalmLimit, blows }
 import ./globe { Place }
 import ./legs { Leg }
 import ./readings { Season }
@@ -60,7 +61,7 @@ fn pace(found: Estimate?, ahead: Wind, limit: CalmLimit) -> Pace {
   }
 
   air = found?.wind else return :stopped(:blank)
-  if change.is_calm(air, limit) { return :stopped(:calm) }
+  if calms.is_calm(air, limit) { return :stopped(:calm) }
 
   along: i128 = air.east * ahead.east + air.north * ahead.north
   across = i128((air.east * ahead.north - air.north * ahead.east).abs())
@@ -142,11 +143,11 @@ pub fn trips(fleet: [Voyage], season: Season, reach: ReachKm, calm: CalmKnots) -
 
   // Each voyage is sailed as if it were the only one.
   claim every at, trip in result {
-    identical(trip, Trip(fleet[at], Survey(season.readings, reach), change.calm_limit(calm)))
+    identical(trip, Trip(fleet[at], Survey(season.readings, reach), calms.calm_limit(calm)))
   }
 
   survey = Survey(season.readings, reach)
-  fleet.map(voyage => Trip(voyage, survey, change.calm_limit(calm)))
+  fleet.map(voyage => Trip(voyage, survey, calms.calm_limit(calm)))
 }
 
 pub fn Passage.days(self) -> F64 { @hours.sum() / hours_per_day }

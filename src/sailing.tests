@@ -16,15 +16,15 @@ test "the angle off the bow counts to the nearest degree, on either side of any 
   (side, knots) = (each(-1.0, 1.0), each(3.0, 250.0))
   for course in 0..360 {
     ahead = Wind.blowing_from(F64(course), 250.0)
-    expect pace(blowing(F64(course) + side * off_bow, knots), ahead, change.calm_limit(3.0))
+    expect pace(blowing(F64(course) + side * off_bow, knots), ahead, calms.calm_limit(3.0))
       == expected
   }
 }
 
 test "a light wind from ahead is a calm, and one at the limit isn't" {
   ahead = Wind.blowing_from(45.0, 250.0)
-  expect pace(blowing(45.0, 9.999), ahead, change.calm_limit(10.0)) == :stopped(:calm)
-  expect pace(blowing(45.0, 10.0), ahead, change.calm_limit(10.0)) == :stopped(:headwind)
+  expect pace(blowing(45.0, 9.999), ahead, calms.calm_limit(10.0)) == :stopped(:calm)
+  expect pace(blowing(45.0, 10.0), ahead, calms.calm_limit(10.0)) == :stopped(:headwind)
 }
 
 test "a step takes the wind at its middle" {
