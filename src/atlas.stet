@@ -10,6 +10,7 @@ import ./calms { CalmKnots }
 import ./change { Change }
 import ./chart { Sheet }
 import ./coast
+import ./coast_ink
 import ./field { Field }
 import ./flow { Flow }
 import ./globe
@@ -19,6 +20,7 @@ import ./key
 import ./land { Land }
 import ./marks
 import ./paint
+import ./projection
 import ./readings { Reading, Season }
 import ./routes
 import ./sailing { Trip }
@@ -137,11 +139,11 @@ pub fn Atlas.study(self, season: Season) -> Study uses nothing {
   }
 
   // The strokes and the arrows follow those same winds.
-  claim identical(result.flow, Flow(result.winds, marks.pixel_size(result.winds, @plan.area)))
+  claim identical(result.flow, Flow(result.winds, projection.pixel_size(result.winds, @plan.area)))
   claim identical(result.texture, strokes.smear(@grain, result.flow))
 
   winds = field.fill(Survey(season.readings, @plan.reach), @plan.area, @grain.width, @grain.height)
-  flow = Flow(winds, marks.pixel_size(winds, @plan.area))
+  flow = Flow(winds, projection.pixel_size(winds, @plan.area))
   texture = strokes.smear(@grain, flow)
   Study { name: season.name, reading_count: season.readings.size, winds, flow, texture }
 }
@@ -176,7 +178,7 @@ pub fn Atlas.season_map(self, study: Study, trips: [Trip] = []) -> Plate uses no
   claim before key.speed_scale(top_knots) { top_knots == @top_knots }
 
   source = study.reading_count.with_noun("reading", "readings")
-  pixel = marks.pixel_size(study.winds, @plan.area)
+  pixel = projection.pixel_size(study.winds, @plan.area)
 
   // The wind has to go round under the whole mark, and on a coarse map round a few pixels at least.
   found = whirls.find(study.winds, max(marks.whirl_radius / pixel.x, 2.0))
@@ -193,7 +195,7 @@ pub fn Atlas.season_map(self, study: Study, trips: [Trip] = []) -> Plate uses no
     subtitle: "Each stroke follows the wind, filled in from {source}",
     area: @plan.area,
     picture: paint.speeds(study.winds, study.texture, @top_knots),
-    marks: [marks.coasts(@plan.coast, @plan.area), route_ink]
+    marks: [coast_ink.draw(@plan.coast, @plan.area), route_ink]
       + shafts.map(shaft => marks.arrow(shaft, :pale))
       + found.map(whirl => marks.whirl(whirl, pixel))
       + [@harbors.ink],
@@ -224,7 +226,7 @@ fn has_directions(changes: Grid<Change?>, point: Vec2<F64>) -> Bool {
 
 // Each season's arrow, side by side, wherever both fit clear of calms and blanks.
 fn Atlas.paired_arrows(self, first: Study, second: Study, changes: Grid<Change?>) -> List<Html> {
-  pixel = marks.pixel_size(changes, @plan.area)
+  pixel = projection.pixel_size(changes, @plan.area)
   var drawn = List<Html>()
   for site in @arrow_sites() {
     index = changes.index_under(site / pixel) else continue
@@ -277,7 +279,7 @@ pub fn Atlas.reversal_map(self, first: Study, second: Study) -> Plate uses nothi
     subtitle: "{first.name} (pale arrows) and {second.name} (dark arrows)",
     area: @plan.area,
     picture: paint.classes(changes, weave),
-    marks: [marks.coasts(@plan.coast, @plan.area)]
+    marks: [coast_ink.draw(@plan.coast, @plan.area)]
       + @paired_arrows(first, second, changes)
       + [@harbors.ink],
     key: key.classes(@plan.calm, @plan.reach),

@@ -71,7 +71,7 @@ fn check_pairs(winter: List<Reading>, summer: List<Reading>) -> Size {
   maps = Atlas(Plan { area, coast: [], resolution: 16, reach: 600.0, calm: 3.0, seed: 1 }, seasons)
   (first, second) = (maps.study(seasons[0]), maps.study(seasons[1]))
   changes = change.compare(first.winds, second.winds, calms.calm_limit(3.0))
-  pixel = marks.pixel_size(changes, area)
+  pixel = projection.pixel_size(changes, area)
   plate = maps.reversal_map(first, second)
   (pale, dark) = (shafts(plate, :pale), shafts(plate, :dark))
 

@@ -7,7 +7,7 @@ import ./clutter { Clutter }
 import ./coast { Feature }
 import ./globe { Place }
 import ./labels { Label, Point, Rect, Site }
-import ./marks
+import ./projection
 import ./view { View }
 
 pub data Harbor { name: Text, place: Place }
@@ -41,7 +41,7 @@ fn dots_in_view(features: [Feature], area: View) -> List<Dot> {
   var dots = List<Dot>()
   for feature, given in features {
     :harbor(name, place) = given else continue
-    for point in marks.points_in_view(place, area) {
+    for point in projection.points_in_view(place, area) {
       dots.push(Dot {
         feature,
         harbor: Harbor { name, place },

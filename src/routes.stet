@@ -4,8 +4,9 @@ import vectors { Vec2, vec2 }
 import ./chart
 import ./clutter { Clutter }
 import ./legs { Leg }
-import ./marks
 import ./outlines
+import ./pen
+import ./projection
 import ./sailing { Trip, Way }
 import ./view { View }
 
@@ -20,8 +21,8 @@ const half_width = vec2(2.5, 2.5)
 
 fn stretches_of(leg: Leg, area: View) -> List<Stretch> {
   ends = [leg.start, leg.end]
-  marks.turns_in_view(ends, area).filter_map(turn => {
-    whole = marks.project(ends, area, turn)
+  projection.turns_in_view(ends, area).filter_map(turn => {
+    whole = projection.project(ends, area, turn)
     cut = outlines.within(
       whole,
       -half_width,
@@ -35,7 +36,7 @@ fn stretches_of(leg: Leg, area: View) -> List<Stretch> {
 
 fn day_ends_of(trip: Trip, way: Way, area: View) -> List<Vec2<F64>> {
   var points = trip.day_ends(way)
-    .flat_map(place => marks.points_in_view(place, area))
+    .flat_map(place => projection.points_in_view(place, area))
     .map(point => point.map(at => at.round_to(1)))
 
   // In a very light wind, many days end at the same point.
@@ -168,12 +169,12 @@ fn cased(class: Str, pieces: [Text]) -> Html {
 }
 
 fn lines(stretches: [Stretch]) -> Html {
-  cased("route", stretches.map(stretch => marks.path_through([stretch.from, stretch.to])))
+  cased("route", stretches.map(stretch => pen.path_through([stretch.from, stretch.to])))
 }
 
 // Each is the round ends of a line with next to no length.
 fn day_marks(points: [Vec2<F64>]) -> Html {
-  cased("day", points.map(point => marks.path_through([point]) + "h0.01"))
+  cased("day", points.map(point => pen.path_through([point]) + "h0.01"))
 }
 
 // These are solid, where the wind's are open barbs.
@@ -181,7 +182,7 @@ fn arrowheads(heads: [Spot]) -> Html {
   cased("head", heads.map(head => {
     (ahead, aside) = (head.heading * 9.0, head.heading.perpendicular() * 6.5)
     base = head.point - ahead * 0.7
-    marks.path_through([base + aside, head.point + ahead, base - aside]) + "Z"
+    pen.path_through([base + aside, head.point + ahead, base - aside]) + "Z"
   }))
 }
 
@@ -201,7 +202,7 @@ fn Tag.ink(self) -> Html {
 
 fn leaders(tags: [Tag]) -> Html {
   apart = tags.filter(tag => tag.center != tag.anchor)
-  cased("tie", apart.map(tag => marks.path_through([tag.anchor, tag.center])))
+  cased("tie", apart.map(tag => pen.path_through([tag.anchor, tag.center])))
 }
 
 // Numbers and arrowheads try to keep off the harbors, and off the points in `others`, which trace
