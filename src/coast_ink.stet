@@ -37,7 +37,7 @@ fn polygon(rings: [Outline], area: View) -> List<Html> {
 fn shore(outline: Outline, area: View) -> List<Html> {
   turns_in_view(outline, area).map(turn => {
     path = coast_path([copy outline], area, turn, is_ring: false)
-    "<path class='shore-halo' d='{path}'/><path class='shore' d='{path}'/>\n"
+    "{pen.cased("shore", [path])}\n"
   })
 }
 

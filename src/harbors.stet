@@ -7,6 +7,7 @@ import ./clutter { Clutter }
 import ./coast { Feature }
 import ./globe { Place }
 import ./labels { Label, Point, Rect, Site }
+import ./pen
 import ./projection
 import ./view { View }
 
@@ -76,7 +77,7 @@ fn Dot.lettering(self, room: Rect) -> Html {
 
 fn Dot.leader(self, end: Point) -> Html {
   (x, y) = @offset_to(end.x, end.y)
-  "<path class='leader-halo' d='M0 0L{x} {y}'/><path class='leader' d='M0 0L{x} {y}'/>"
+  pen.cased("leader", ["M0 0L{x} {y}"])
 }
 
 fn Dot.ink(self, label: Label?) -> Html {

@@ -1,7 +1,4 @@
 // What's drawn in ink over the paint, in the sheet's units from the map's top left corner.
-//
-// No one color shows on all the paint, so an arrow or a whirl is a line in a casing. If the two are
-// opaque and differ by 9 to 1 or more, one of them has a contrast of 3 to 1 with any ground.
 import markup
 import vectors { Vec2, vec2 }
 import ./arrows { Arrow }
@@ -24,11 +21,7 @@ pub fn whirl_symbol(spin: Spin, radius: F64) -> Html {
 
   path = "M-19.3 -5.2A20 20 0 0 1 17.3 -10m-0.5 -8.5l0.5 8.5l-8 -2.5"
     + "M19.3 5.2A20 20 0 0 1 -17.3 10m0.5 8.5l-0.5 -8.5l8 2.5"
-  strokes: List<Html> = ["whirl-casing", "whirl"].map(class => {
-    "<path class='{class}' transform='scale({mirror * scale} {scale})' d='{path}'/>"
-  })
-
-  "{strokes}"
+  pen.cased("whirl", [path], transform: "scale({mirror * scale} {scale})")
 }
 
 pub fn whirl(found: Whirl, pixel: Vec2<F64>) -> Html {
@@ -55,7 +48,7 @@ pub fn arrow(points: Arrow, ink: Ink) -> Html {
   path =
     path_through(points) + path_through([tip + back * 7.0 + barb, tip, tip + back * 7.0 - barb])
 
-  "<path class='arrow {ink.name}-casing' d='{path}'/><path class='arrow {ink.name}' d='{path}'/>\n"
+  "{pen.cased("arrow {ink.name}", [path])}\n"
 }
 
 // The arrow whose middle is at `site`, if there's room for one. There isn't across land's edge.

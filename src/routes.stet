@@ -160,26 +160,22 @@ fn add_line(edit taken: Clutter, spots: [Spot], weight: Int) {
 // This keeps each path far within librsvg's limit on length, and the paths few enough for it too.
 const pieces_per_path = 10_000
 
-// Bright ink in a dark casing stands out on any paint.
-fn cased(class: Str, pieces: [Text]) -> Html {
-  paths = pieces.chunks(pieces_per_path).map(chunk => chunk.join(""))
-  casings: List<Html> = paths.map(path => "<path class='{class}-casing' d='{path}'/>\n")
-  cores: List<Html> = paths.map(path => "<path class='{class}' d='{path}'/>\n")
-  "{casings}{cores}"
+fn in_paths(class: Str, pieces: [Text]) -> Html {
+  "{pen.cased(class, pieces.chunks(pieces_per_path).map(chunk => chunk.join("")))}\n"
 }
 
 fn lines(stretches: [Stretch]) -> Html {
-  cased("route", stretches.map(stretch => pen.path_through([stretch.from, stretch.to])))
+  in_paths("route", stretches.map(stretch => pen.path_through([stretch.from, stretch.to])))
 }
 
 // Each is the round ends of a line with next to no length.
 fn day_marks(points: [Vec2<F64>]) -> Html {
-  cased("day", points.map(point => pen.path_through([point]) + "h0.01"))
+  in_paths("day", points.map(point => pen.path_through([point]) + "h0.01"))
 }
 
 // These are solid, where the wind's are open barbs.
 fn arrowheads(heads: [Spot]) -> Html {
-  cased("head", heads.map(head => {
+  in_paths("head", heads.map(head => {
     (ahead, aside) = (head.heading * 9.0, head.heading.perpendicular() * 6.5)
     base = head.point - ahead * 0.7
     pen.path_through([base + aside, head.point + ahead, base - aside]) + "Z"
@@ -202,7 +198,7 @@ fn Tag.ink(self) -> Html {
 
 fn leaders(tags: [Tag]) -> Html {
   apart = tags.filter(tag => tag.center != tag.anchor)
-  cased("tie", apart.map(tag => pen.path_through([tag.anchor, tag.center])))
+  in_paths("tie", apart.map(tag => pen.path_through([tag.anchor, tag.center])))
 }
 
 // Numbers and arrowheads try to keep off the harbors, and off the points in `others`, which trace

@@ -6,11 +6,11 @@ text { fill: #2b2a33 }
 .veil { opacity: 0.88 }
 .land { fill: #e9d9b6; fill-rule: evenodd; stroke: #3d3226; stroke-width: 1.2 }
 .shore { fill: none; stroke: #3d3226; stroke-width: 1.2 }
-.shore-halo { fill: none; stroke: #f6f0e2; stroke-width: 3.6 }
+.shore-casing { fill: none; stroke: #f6f0e2; stroke-width: 3.6 }
 .harbor circle { fill: #2b2a33; stroke: #fffaf0; stroke-width: 1.5 }
 .harbor text { font-size: 17px; font-style: italic; stroke: #efe4c9; stroke-width: 3.5; paint-order: stroke }
 .leader { stroke: #2b2a33; stroke-width: 1 }
-.leader-halo { stroke: #efe4c9; stroke-width: 2.6 }
+.leader-casing { stroke: #efe4c9; stroke-width: 2.6 }
 .whirl { fill: none; stroke: #ffd166; stroke-width: 2.6 }
 .whirl-casing { fill: none; stroke: #1d1a2e; stroke-width: 5.6 }
 .arrow { fill: none }
