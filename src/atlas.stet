@@ -22,6 +22,8 @@ import ./marks
 import ./paint
 import ./projection
 import ./readings { Reading, Season }
+import ./route_ink
+import ./route_marks
 import ./routes
 import ./sailing { Trip }
 import ./strokes { Texture }
@@ -188,14 +190,15 @@ pub fn Atlas.season_map(self, study: Study, trips: [Trip] = []) -> Plate uses no
 
   shafts = marks.arrows_at(sites, study.flow, @plan.area, @land)
   traced = shafts.flat_map(shaft => shaft) + found.flat_map(whirl => marks.whirl_ring(whirl, pixel))
-  route_ink = routes.ink(trips, @plan.area, @harbors.taken, traced)
+  arrivals = routes.arrivals(trips, @plan.area)
+  placed = route_marks.place(arrivals, @harbors.taken, traced)
   (voyages_key, extra_height) = key.voyages(trips)
   sheet = Sheet {
     title: study.name,
     subtitle: "Each stroke follows the wind, filled in from {source}",
     area: @plan.area,
     picture: paint.speeds(study.winds, study.texture, @top_knots),
-    marks: [coast_ink.draw(@plan.coast, @plan.area), route_ink]
+    marks: [coast_ink.draw(@plan.coast, @plan.area), route_ink.draw(arrivals, placed)]
       + shafts.map(shaft => marks.arrow(shaft, :pale))
       + found.map(whirl => marks.whirl(whirl, pixel))
       + [@harbors.ink],

@@ -7,7 +7,7 @@ import ./chart
 import ./marks
 import ./paint
 import ./roster
-import ./routes
+import ./route_ink
 import ./sailing { Trip }
 
 // `symbol` is drawn around the origin, and is up to 40 units wide.
@@ -86,13 +86,13 @@ pub fn voyages(trips: [Trip]) -> (List<Html>, F64) {
   entries = [
     entry(
       0.0,
-      on_paint(routes.line_symbol()),
+      on_paint(route_ink.line_symbol()),
       "Voyage",
       "arrives this season, each way that its arrowheads point",
     ),
     entry(
       500.0,
-      on_paint(routes.day_symbol()),
+      on_paint(route_ink.day_symbol()),
       "Day",
       "a whole day's sailing ends here, on the way out if both ways arrive",
     ),

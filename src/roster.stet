@@ -4,7 +4,8 @@ import unicode
 import unicode/wrapping
 import ./chart
 import ./logbook
-import ./routes
+import ./route_ink
+import ./route_marks
 import ./sailing { Trip }
 
 const line_height = 19.0
@@ -40,7 +41,7 @@ fn wrapped(name: Str, room: F64) -> List<Text> {
 
 // Returns the list, placed as the key's entries are and from `top` down, and where it ends.
 pub fn list(trips: [Trip], top: F64) -> (List<Html>, F64) {
-  column = max(40.0, routes.badge_size(trips.size).x)
+  column = max(40.0, route_marks.badge_size(trips.size).x)
   left = column + 10.0
   var entries = List<Html>(), y = top
   for at, trip in trips {
@@ -52,7 +53,7 @@ pub fn list(trips: [Trip], top: F64) -> (List<Html>, F64) {
     results = "{logbook.distance(trip.voyage.km())}: {logbook.results(trip)}"
     entries.push("""
       <g class="listed" transform="translate(0 {y})">
-      <g transform="translate({column / 2.0} 17)">{routes.badge(at + 1)}</g>
+      <g transform="translate({column / 2.0} 17)">{route_ink.badge(at + 1)}</g>
       {heading}<text x="{left}" y="{13.0 + line_height * F64(names.size)}">{results}</text></g>
       """)
     y += line_height * F64(names.size + 1) + gap
