@@ -4,7 +4,6 @@
 import markup
 import unicode
 import vectors { Vec2, Vec3 }
-import ./arrows
 import ./blend { ReachKm, Survey }
 import ./calms { CalmKnots }
 import ./change { Change }
@@ -18,7 +17,6 @@ import ./grid { Grid }
 import ./harbors
 import ./key
 import ./land { Land }
-import ./marks
 import ./paint
 import ./projection
 import ./readings { Reading, Season }
@@ -30,6 +28,8 @@ import ./strokes { Texture }
 import ./view { Resolution, View }
 import ./whirls
 import ./wind
+import ./wind_ink
+import ./wind_marks { WindMarks }
 
 pub data Plan {
   area: View,
@@ -152,8 +152,16 @@ pub fn Atlas.study(self, season: Season) -> Study uses nothing {
 
 fn percent(part: Int, whole: Int) -> Text { "{(100.0 * F64(part) / F64(whole)).to_fixed(1)}%" }
 
-fn Atlas.arrow_sites(self) -> List<Vec2<F64>> {
-  arrows.sites(@plan.area.extent(chart.map_side), 96.0)
+// All that's drawn over a season's paint, from the bottom up.
+fn Atlas.season_marks(self, on_wind: WindMarks, trips: [Trip]) -> List<Html> {
+  arrivals = routes.arrivals(trips, @plan.area)
+  on_routes = route_marks.place(arrivals, @harbors.taken, on_wind.points())
+  [
+    coast_ink.draw(@plan.coast, @plan.area),
+    route_ink.draw(arrivals, on_routes),
+    wind_ink.draw(on_wind),
+    @harbors.ink,
+  ]
 }
 
 pub fn Atlas.season_map(self, study: Study, trips: [Trip] = []) -> Plate uses nothing {
@@ -172,7 +180,7 @@ pub fn Atlas.season_map(self, study: Study, trips: [Trip] = []) -> Plate uses no
     identical(winds, study.winds) and identical(texture, study.texture)
   }
 
-  claim before marks.arrows_at(_, flow, _, _) { identical(flow, study.flow) }
+  claim before wind_marks.arrows_at(_, flow, _, _) { identical(flow, study.flow) }
   claim before whirls.find(winds, _) { identical(winds, study.winds) }
 
   // The paint and its key have the one scale that all seasons share.
@@ -180,34 +188,20 @@ pub fn Atlas.season_map(self, study: Study, trips: [Trip] = []) -> Plate uses no
   claim before key.speed_scale(top_knots) { top_knots == @top_knots }
 
   source = study.reading_count.with_noun("reading", "readings")
-  pixel = projection.pixel_size(study.winds, @plan.area)
-
-  // The wind has to go round under the whole mark, and on a coarse map round a few pixels at least.
-  found = whirls.find(study.winds, max(marks.whirl_radius / pixel.x, 2.0))
-  sites = @arrow_sites().filter(site => {
-    found.all(whirl => (whirl.center * pixel - site).length() > 2.0 * marks.whirl_radius)
-  })
-
-  shafts = marks.arrows_at(sites, study.flow, @plan.area, @land)
-  traced = shafts.flat_map(shaft => shaft) + found.flat_map(whirl => marks.whirl_ring(whirl, pixel))
-  arrivals = routes.arrivals(trips, @plan.area)
-  placed = route_marks.place(arrivals, @harbors.taken, traced)
+  on_wind = wind_marks.place(study.winds, study.flow, @plan.area, @land)
   (voyages_key, extra_height) = key.voyages(trips)
   sheet = Sheet {
     title: study.name,
     subtitle: "Each stroke follows the wind, filled in from {source}",
     area: @plan.area,
     picture: paint.speeds(study.winds, study.texture, @top_knots),
-    marks: [coast_ink.draw(@plan.coast, @plan.area), route_ink.draw(arrivals, placed)]
-      + shafts.map(shaft => marks.arrow(shaft, :pale))
-      + found.map(whirl => marks.whirl(whirl, pixel))
-      + [@harbors.ink],
+    marks: @season_marks(on_wind, trips),
     key: [
       key.speed_scale(@top_knots),
       key.entry(500.0, key.arrow(:pale), "Arrow", "the wind blows this way"),
       key.entry(
         740.0,
-        key.on_paint(marks.whirl_symbol(:clockwise, 10.0)),
+        key.on_paint(wind_ink.whirl_symbol(:clockwise, 10.0)),
         "Whirl",
         "the wind goes round",
       ),
@@ -217,7 +211,7 @@ pub fn Atlas.season_map(self, study: Study, trips: [Trip] = []) -> Plate uses no
   }
 
   covered = percent(study.winds.cells.count(cell => cell is not none), study.winds.cells.size)
-  whirl_count = found.size.with_noun("whirl", "whirls")
+  whirl_count = on_wind.rings.size.with_noun("whirl", "whirls")
   Plate { svg: sheet.svg(), summary: "{source}, wind on {covered} of the map, {whirl_count}" }
 }
 
@@ -231,14 +225,14 @@ fn has_directions(changes: Grid<Change?>, point: Vec2<F64>) -> Bool {
 fn Atlas.paired_arrows(self, first: Study, second: Study, changes: Grid<Change?>) -> List<Html> {
   pixel = projection.pixel_size(changes, @plan.area)
   var drawn = List<Html>()
-  for site in @arrow_sites() {
+  for site in wind_marks.arrow_sites(@plan.area) {
     index = changes.index_under(site / pixel) else continue
     heading = first.winds.cells[index]?.wind.on_map().normalize() else continue
     aside = heading.perpendicular() * 8.0
-    pale = marks.arrow_through(site + aside, first.flow, @plan.area, @land) else continue
-    dark = marks.arrow_through(site - aside, second.flow, @plan.area, @land) else continue
+    pale = wind_marks.arrow_through(site + aside, first.flow, @plan.area, @land) else continue
+    dark = wind_marks.arrow_through(site - aside, second.flow, @plan.area, @land) else continue
     if (pale + [site] + dark).all(point => has_directions(changes, point / pixel)) {
-      drawn += [marks.arrow(dark, :dark), marks.arrow(pale, :pale)]
+      drawn += [wind_ink.arrow(dark, :dark), wind_ink.arrow(pale, :pale)]
     }
   }
 

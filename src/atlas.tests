@@ -1,3 +1,4 @@
+import ./arrows
 import ./readback
 import ./readings { Reading }
 import ./samples
@@ -37,7 +38,7 @@ test "a season with no readings adds nothing to the scale, which ends at 5 if al
 }
 
 // The shafts of a map's arrows in one ink, each from its tail to its tip.
-fn shafts(plate: Plate, ink: marks.Ink) -> List<arrows.Arrow> {
+fn shafts(plate: Plate, ink: wind_ink.Ink) -> List<arrows.Arrow> {
   plate.svg.lines().filter_map(line => {
     if not line.starts_with("<path") { return none }  // This leaves out the key's arrow.
     readback.corners((try line.cut_text("class='arrow {ink.name}' d='M").1).cut('M').0)

@@ -4,11 +4,11 @@ import markup
 import vectors { vec2 }
 import ./change { Change }
 import ./chart
-import ./marks
 import ./paint
 import ./roster
 import ./route_ink
 import ./sailing { Trip }
+import ./wind_ink
 
 // `symbol` is drawn around the origin, and is up to 40 units wide.
 pub fn entry(left: F64, symbol: Html, name: Str, meaning: Str) -> Html {
@@ -27,8 +27,8 @@ pub fn swatch(color: Color) -> Html {
 // Puts a symbol on the color that it's usually seen against.
 pub fn on_paint(symbol: Html) -> Html { "{swatch(paint.speed_color(0.33))}{symbol}" }
 
-pub fn arrow(ink: marks.Ink) -> Html {
-  on_paint(marks.arrow([vec2(-13.0, 0.0), vec2(13.0, 0.0)], ink))
+pub fn arrow(ink: wind_ink.Ink) -> Html {
+  on_paint(wind_ink.arrow([vec2(-13.0, 0.0), vec2(13.0, 0.0)], ink))
 }
 
 // This goes at the far left.

@@ -1,4 +1,9 @@
+import vectors { vec2 }
+import ./flow { Flow }
+import ./land { Land }
 import ./samples
+import ./view { View }
+import ./wind_marks { arrows_at }
 
 test "a north wind's arrow has its head at the bottom" {
   square = View { west: 0.0, south: -0.1, east: 0.2, north: 0.1 }
