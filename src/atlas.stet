@@ -189,24 +189,14 @@ pub fn Atlas.season_map(self, study: Study, trips: [Trip] = []) -> Plate uses no
 
   source = study.reading_count.with_noun("reading", "readings")
   on_wind = wind_marks.place(study.winds, study.flow, @plan.area, @land)
-  (voyages_key, extra_height) = key.voyages(trips)
+  (entries, extra_height) = key.season(@top_knots, @plan.reach, trips)
   sheet = Sheet {
     title: study.name,
     subtitle: "Each stroke follows the wind, filled in from {source}",
     area: @plan.area,
     picture: paint.speeds(study.winds, study.texture, @top_knots),
     marks: @season_marks(on_wind, trips),
-    key: [
-      key.speed_scale(@top_knots),
-      key.entry(500.0, key.arrow(:pale), "Arrow", "the wind blows this way"),
-      key.entry(
-        740.0,
-        key.on_paint(wind_ink.whirl_symbol(:clockwise, 10.0)),
-        "Whirl",
-        "the wind goes round",
-      ),
-      key.blank(@plan.reach),
-    ] + voyages_key,
+    key: entries,
     extra_height,
   }
 
