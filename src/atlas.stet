@@ -164,7 +164,7 @@ fn Atlas.season_marks(self, on_wind: WindMarks, trips: [Trip]) -> List<Html> {
   ]
 }
 
-pub fn Atlas.season_map(self, study: Study, trips: [Trip] = []) -> Plate uses nothing {
+pub fn Atlas.season_map(self, study: Study, trips: [Trip]) -> Plate uses nothing {
   claim before Sheet.svg(drawn) {
     drawn.marks.last() is some(top) and identical(top, @harbors.ink)
   }

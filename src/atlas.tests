@@ -51,7 +51,7 @@ test "an arrow keeps the wind's bearing on a coarse map, whose pixels aren't squ
   from = 15 * each(0..24)
   season = season_of(from, 10.0)
   maps = Atlas(Plan { area, coast: [], resolution: 16, reach: 600.0, calm: 3.0, seed: 1 }, [season])
-  shaft = shafts(maps.season_map(maps.study(season)), :pale)[0]
+  shaft = shafts(maps.season_map(maps.study(season), []), :pale)[0]
   arrow = shaft[shaft.size - 1] - shaft[0]
   downwind = vectors.vec2(-F64(from).to_radians().sin(), F64(from).to_radians().cos())
   expect (arrow / arrow.length() - downwind).length() < 0.01
@@ -115,7 +115,7 @@ fn shafts_by_coast(features: List<coast.Feature>) -> [List<arrows.Arrow>; 3] {
   maps = Atlas(plan, seasons)
   (first, second) = (maps.study(seasons[0]), maps.study(seasons[1]))
   reversal = maps.reversal_map(first, second)
-  [shafts(maps.season_map(first), :pale), shafts(reversal, :pale), shafts(reversal, :dark)]
+  [shafts(maps.season_map(first, []), :pale), shafts(reversal, :pale), shafts(reversal, :dark)]
 }
 
 fn spans(shaft: arrows.Arrow, edges: [F64]) -> Bool {
@@ -159,6 +159,6 @@ test "any readings can be drawn" (first: Reading, rest: List<Reading>, reach: Re
   maps = Atlas(Plan { area, coast: [], resolution: 16, reach, calm: 3.0, seed }, [season])
   winter = maps.study(season)
   summer = maps.study(Season { name: "Summer", readings: season.readings.last_items(2) })
-  expect maps.season_map(winter).svg.ends_with("</svg>\n")
+  expect maps.season_map(winter, []).svg.ends_with("</svg>\n")
   expect maps.reversal_map(winter, summer).svg.ends_with("</svg>\n")
 }

@@ -1,5 +1,5 @@
 // Follows streamlines across a map.
-import vectors { Vec2, vec2 }
+import vectors { Vec2 }
 import ./field { Field }
 import ./grid { Grid }
 
@@ -9,7 +9,7 @@ pub type Flow { pub readonly headings: Grid<Vec2<F32>> }
 
 // `pixel` is a pixel's shape on the sheet. A whole number of them is stretched to fill the view, so
 // on a coarse map they're far from square, and a heading has to allow for that.
-pub fn Flow.new(winds: Field, pixel: Vec2<F64> = vec2(1.0, 1.0)) -> Flow {
+pub fn Flow.new(winds: Field, pixel: Vec2<F64>) -> Flow {
   headings = grid.filled_by(winds.width, winds.height, (x, y) => {
     estimate = winds.at(x, y) else return Vec2.zero<F32>()
     (estimate.wind.on_map() / pixel).normalize_or_zero().to_f32()

@@ -11,13 +11,13 @@ test "the scale runs from indigo to orange" {
 test "paint covers the wind, even still air, and doesn't smear into a blank" {
   knots = each(0.0, 10.0, 20.0)
   winds = samples.square(20, (east, _) => if east < 0.0 { vec2(knots, 0.0) } else { none })
-  picture = speeds(winds, strokes.smear(strokes.noise(20, 20, 1), Flow(winds)), 20)
+  picture = speeds(winds, strokes.smear(strokes.noise(20, 20, 1), Flow(winds, vec2(1.0, 1.0))), 20)
   for index, color in picture.cells { expect (color == paper) == (index % 20 >= 10) }
 }
 
 test "a brushed pixel is nearer to its own class's color than to any other" {
   class = each(Change.all)
-  flow = Flow(samples.square(30, (_, _) => vec2(5.0, 0.0)))
+  flow = samples.square_flow(30, (_, _) => vec2(5.0, 0.0))
   changes = grid.filled_by<Change?>(30, 30, (_, _) => class)
   for color in classes(changes, strokes.smear(strokes.noise(30, 30, 1), flow)).cells {
     expect Change.all.min_by(other => (pigment(class_color(other)) - pigment(color)).length())

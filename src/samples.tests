@@ -1,8 +1,9 @@
 // Made-up wind fields, outlines and views for tests.
 import random
-import vectors { Vec2 }
+import vectors { Vec2, vec2 }
 import ./blend { Estimate }
 import ./field { Field }
+import ./flow { Flow }
 import ./globe { Place }
 import ./grid
 import ./legs { Leg }
@@ -18,6 +19,11 @@ pub fn square(side: Size, knots_at: pure fn(F64, F64) -> Vec2<F64>?) -> Field {
     air = Wind { east: wind.to_units(knots.x), north: wind.to_units(knots.y) }
     Estimate { wind: air, support: 1.0 }
   })
+}
+
+// The streamlines of such a field, on a map whose pixels are square.
+pub fn square_flow(side: Size, knots_at: pure fn(F64, F64) -> Vec2<F64>?) -> Flow {
+  Flow(square(side, knots_at), vec2(1.0, 1.0))
 }
 
 // Each corner is a longitude and a latitude, as in GeoJSON.

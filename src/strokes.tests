@@ -20,19 +20,19 @@ test "the seed decides the noise" {
 
 test "strokes are smooth along the wind, and rough across it" {
   (east, north) = each((1, 0), (0, 1), (1, 1), (-1, 1))
-  flow = Flow(samples.square(48, (_, _) => vec2(F64(east), F64(north))))
+  flow = samples.square_flow(48, (_, _) => vec2(F64(east), F64(north)))
   texture = smear(noise(48, 48, 1), flow)
   expect roughness(texture, east, -north) * 4.0 < roughness(texture, north, east)
 }
 
 test "a pixel is the mean of the noise along its streamline" {
-  flow = Flow(samples.square(91, (_, north) => if north == 0.0 { vec2(5.0, 0.0) } else { none }))
+  flow = samples.square_flow(91, (_, north) => if north == 0.0 { vec2(5.0, 0.0) } else { none })
   ramp = grid.filled_by(91, 91, (x, y) => F32(x + 100 * y))
   expect F64(smear(ramp, flow).at(45, 45)).is_near(4545.0, 0.01)
 }
 
 test "a speck in a whirl is smeared both ways round its circle, and nowhere else" {
-  whirl = Flow(samples.square(41, (east, north) => vec2(-north, east)))
+  whirl = samples.square_flow(41, (east, north) => vec2(-north, east))
   speck = grid.filled_by(41, 41, (x, y) => F32(if x == 35 and y == 20 { 1 } else { 0 }))
   texture = smear(speck, whirl)
   expect texture.at(20, 5) > 0.0 and texture.at(20, 35) > 0.0
