@@ -3,18 +3,6 @@ import ./readback
 import ./readings { Reading }
 import ./samples
 
-test "a season's file is named by its number and its words" {
-  expect season_file(1, "North-east monsoon (Jan.)") == "1-north-east-monsoon-jan.svg"
-  expect season_file(2, "???") == "2-season.svg"
-  expect season_file(3, "شتاء") == "3-شتاء.svg"
-  expect season_file(4, "a".repeat(300)).size == 66
-}
-
-test "a control character or a direction mark is left out of a file's name" {
-  expect season_file(1, "Win{each("\u{9b}", "\u{85}", "\u{2028}", "\u{202e}")}ter")
-    == "1-win-ter.svg"
-}
-
 fn season_of(from: Int, knots: F64) -> Season {
   place = globe.Place { lat: 10.0, lon: 60.0 }
   Season {

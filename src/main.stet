@@ -7,6 +7,7 @@ import ./atlas { Atlas, Plan, Plate }
 import ./blend
 import ./calms
 import ./coast
+import ./file_names
 import ./harbors { Harbor }
 import ./logbook
 import ./nearby
@@ -234,10 +235,10 @@ fn run(options: Options) {
       maps.season_map(maps.study(season), trips[at])
     }
 
-    save(options, atlas.season_file(at + 1, season.name), plate)
+    save(options, file_names.season(at + 1, season.name), plate)
   }
 
-  save(options, "reversal.svg", maps.reversal_map(first, second))
+  save(options, file_names.reversal, maps.reversal_map(first, second))
   for line in logbook.lines(fleet, shown, trips) { print_line(line) }
 }
 
