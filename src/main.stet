@@ -3,7 +3,7 @@ import cli
 import io
 import system
 import unicode
-import ./atlas { Atlas, Plan, Plate }
+import ./atlas { Atlas, Plan, Plate, Study }
 import ./blend
 import ./calms
 import ./coast
@@ -12,7 +12,7 @@ import ./harbors { Harbor }
 import ./logbook
 import ./nearby
 import ./readings { Season }
-import ./sailing
+import ./sailing { Trip }
 import ./view { View }
 import ./voyages { Voyage }
 
@@ -118,6 +118,32 @@ fn choose_pair(names: [Text], seasons: [Season]) -> (Size, Size) {
   }
 }
 
+// `compared` has the positions of the reversal map's two seasons.
+data Inputs { seasons: List<Season>, compared: (Size, Size), plan: Plan, fleet: List<Voyage> }
+
+// All bad input is refused here, before anything is saved.
+fn read_inputs(options: Options) -> Inputs {
+  refuse_second_files()
+  seasons = read_seasons(options.readings)
+  compared = choose_pair(options.compare, seasons)
+  plan = Plan {
+    area: choose_view(options, seasons),
+    coast: if options.coast is some(file) { read_coast(file) } else { [] },
+    resolution: options.size,
+    reach: options.reach,
+    calm: options.calm,
+    seed: options.seed,
+  }
+
+  fleet: List<Voyage> = if options.voyages is some(file) {
+    read_voyages(file, plan.coast)
+  } else {
+    []
+  }
+
+  Inputs { seasons, compared, plan, fleet }
+}
+
 fn is_input(options: Options, path: Path) -> Bool {
   claim if succeeds and not result {
     io.is_same_file(path, options.readings.path()) returned false
@@ -155,6 +181,26 @@ fn save(options: Options, name: Str, plate: Plate) {
   }
 
   print_line("{name}: {plate.summary}")
+}
+
+fn save_maps(
+  options: Options,
+  maps: Atlas,
+  seasons: [Season],
+  compared: (Size, Size),
+  trips_by_season: [List<Trip>],
+) {
+  // A study is large, so only the two that are compared are kept.
+  var first: Study? = none, second: Study? = none
+  for at, season in seasons {
+    study = maps.study(season)
+    plate = maps.season_map(study, trips_by_season[at])
+    save(options, file_names.season(at + 1, season.name), plate)
+    if at == compared.0 { first = study } else if at == compared.1 { second = study }
+  }
+
+  (some(pale), some(dark)) = (first, second) else panic("two of the seasons are compared")
+  save(options, file_names.reversal, maps.reversal_map(pale, dark))
 }
 
 fn warn_left_out(harbor: Harbor) {
@@ -199,46 +245,14 @@ fn run(options: Options) {
   // If nobody is reading, any other print ends the program silently, with maps still to save.
   claim never uses Console except [io.write_stdout]
 
-  refuse_second_files()
-  seasons = read_seasons(options.readings)
-  (first_at, second_at) = choose_pair(options.compare, seasons)
-  plan = Plan {
-    area: choose_view(options, seasons),
-    coast: if options.coast is some(file) { read_coast(file) } else { [] },
-    resolution: options.size,
-    reach: options.reach,
-    calm: options.calm,
-    seed: options.seed,
-  }
-
-  fleet: List<Voyage> = if options.voyages is some(file) {
-    read_voyages(file, plan.coast)
-  } else {
-    []
-  }
+  Inputs { seasons, compared, plan, fleet } = read_inputs(options)
 
   // A voyage may leave the view, so it's sailed on all the readings, even with --nearby.
   trips = seasons.map(season => sailing.trips(fleet, season, options.reach, options.calm))
   shown = if options.nearby { nearby.keep(seasons, plan.area, plan.reach) } else { seasons }
   maps = Atlas(plan, shown)
   for harbor in maps.harbors.left_out { warn_left_out(harbor) }
-
-  // A study is large, so only these two are kept.
-  first = maps.study(shown[first_at])
-  second = maps.study(shown[second_at])
-  for at, season in shown {
-    plate = if at == first_at {
-      maps.season_map(first, trips[at])
-    } else if at == second_at {
-      maps.season_map(second, trips[at])
-    } else {
-      maps.season_map(maps.study(season), trips[at])
-    }
-
-    save(options, file_names.season(at + 1, season.name), plate)
-  }
-
-  save(options, file_names.reversal, maps.reversal_map(first, second))
+  save_maps(options, maps, shown, compared, trips)
   for line in logbook.lines(fleet, shown, trips) { print_line(line) }
 }
 
