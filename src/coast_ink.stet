@@ -17,37 +17,38 @@ fn coast_path(given: [Outline], area: View, turn: F64, is_ring: Bool) -> xml_lim
     given.map(outline => outlines.clipped(project(outline, area, turn), coast_bound, is_ring))
   var spacing = 0.05
   loop {
-    path = parts
-      .filter(corners => not corners.is_empty())
-      .map(corners => pen.path_through(corners) + if is_ring { "Z" } else { "" })
-      .join("")
+    var path = ""
+    for corners in parts {
+      if corners.is_empty() { continue }
+      path.add(pen.path_through(corners))
+      if is_ring { path.add("Z") }
+    }
+
     if path.size <= xml_limits.max_attribute_bytes { return path }
     parts = parts.map(corners => outlines.thinned(corners, spacing))
     spacing *= 2.0
   }
 }
 
-fn polygon(rings: [Outline], area: View) -> List<Html> {
-  turns_in_view(rings.first() else return [], area).map(turn => {
-    path = coast_path(rings, area, turn, is_ring: true)
-    "<path class='land' d='{path}'/>\n"
-  })
+fn add_polygon(edit veil: Html, rings: [Outline], area: View) {
+  for turn in turns_in_view(rings.first() else return, area) {
+    veil.add("<path class='land' d='{coast_path(rings, area, turn, is_ring: true)}'/>\n")
+  }
 }
 
-fn shore(outline: Outline, area: View) -> List<Html> {
-  turns_in_view(outline, area).map(turn => {
-    path = coast_path([copy outline], area, turn, is_ring: false)
-    "{pen.cased("shore", [path])}\n"
-  })
+fn add_shore(edit ink: Html, outline: Outline, area: View) {
+  for turn in turns_in_view(outline, area) {
+    ink.add(pen.cased("shore", [coast_path([copy outline], area, turn, is_ring: false)]))
+  }
 }
 
 // The land is a veil that the strokes show through, since the wind doesn't stop at the shore.
 pub fn draw(features: [Feature], area: View) -> Html {
-  var veil = List<Html>(), ink = List<Html>()
+  var veil: Html = "", ink: Html = ""
   for feature in features {
     match feature {
-      :land(rings) => veil.append(polygon(rings, area))
-      :shore(outline) => ink.append(shore(outline, area))
+      :land(rings) => add_polygon(edit veil, rings, area)
+      :shore(outline) => add_shore(edit ink, outline, area)
       :harbor(_, _) => {}  // These have a layer of their own.
     }
   }

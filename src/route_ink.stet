@@ -8,7 +8,7 @@ import ./routes { Route, Stretch }
 // This keeps each path far within librsvg's limit on length, and the paths few enough for it too.
 const pieces_per_path = 10_000
 
-fn in_paths(class: Str, pieces: [Text]) -> Html {
+fn in_paths(class: Literal, pieces: [Text]) -> Html {
   pen.cased(class, pieces.chunks(pieces_per_path).map(chunk => chunk.join("")))
 }
 

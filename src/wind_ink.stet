@@ -23,7 +23,10 @@ fn whirl(ring: Ring) -> Html {
   "<g transform='translate({center.x} {center.y})'>{whirl_symbol(ring.spin, whirl_radius)}</g>\n"
 }
 
-pub type Ink = pale | dark
+pub table Ink | class: Literal {
+  pale        | "arrow pale"
+  dark        | "arrow dark"
+}
 
 pub fn arrow(points: Arrow, ink: Ink) -> Html {
   tip = points[points.size - 1]
@@ -32,7 +35,7 @@ pub fn arrow(points: Arrow, ink: Ink) -> Html {
   path =
     path_through(points) + path_through([tip + back * 7.0 + barb, tip, tip + back * 7.0 - barb])
 
-  "{pen.cased("arrow {ink.name}", [path])}\n"
+  "{pen.cased(ink.class, [path])}\n"
 }
 
 pub fn draw(placed: WindMarks) -> Html {
